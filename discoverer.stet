@@ -3,7 +3,17 @@
 
 pub module
 
+import ./src/calls
+import ./src/interfaces
 import ./src/recipes
+
+pub type Call<Value: Copy + Owned + Shown> = interfaces.Call<Value>
+pub type Duplicate = interfaces.Duplicate
+pub type Interface<Value: Copy + Owned + Shown> = interfaces.Interface<Value>
+
+pub type Fault = calls.Fault
+pub type Interrupted = calls.Interrupted
+pub type Outcome<Value> = calls.Outcome<Value>
 
 pub type Operation = recipes.Operation
 pub type Recipe = recipes.Recipe

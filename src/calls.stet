@@ -1,0 +1,96 @@
+// Makes one call, and judges it. This is the only module that runs the library or its checks.
+
+import tasks
+
+import ./interfaces { Call, Interface }
+
+// What the maintainer's function says about a call.
+// - `rejected`: the library properly refused these arguments, which isn't a bug.
+// - `failed`: the library failed in a way that it never should. Failures are told apart by their
+//   reasons, so leave the arguments out of a reason.
+pub type Outcome<Value> = returned(Value) | rejected | failed(Text)
+
+// What's wrong with a call. The cases after `check` are checks that every interface has.
+pub type Fault = check(Text) | failed(Text) | panicked | out_of_time | out_of_memory
+
+pub Fault is Shown {
+  fn text(self) -> Text {
+    match self {
+      :check(name) => "breaks the check \"{name}\""
+      :failed(reason) => "fails with \"{reason}\""
+      :panicked => "panics"
+      :out_of_time => "runs out of time (the interface's limits.cpu)"
+      :out_of_memory => "runs out of memory (the interface's limits.memory)"
+    }
+  }
+}
+
+// The caller's task was canceled, or the program is shutting down.
+pub data Interrupted {}
+
+pub Interrupted is Shown {
+  fn text(self) -> Text { "the calls were interrupted" }
+}
+
+internal data Product<Value> { value: Value, text: Text }
+
+// A call has passed only if it returned and every check held.
+internal type Attempt<Value> = passed(Product<Value>) | rejected | faulty(List<Fault>)
+
+internal fn attempt<Value: Copy + Owned + Shown, E: Copy>(
+  interface: Interface<Value>,
+  operation: Str,
+  arguments: [Value],
+  perform: concurrent fn(Str, [Value]) -> Outcome<Value> fails E,
+) -> Attempt<Value> fails E | Interrupted {
+  performed = contain(interface.limits, () => match take perform(operation, arguments) {
+    // Printing may run the library's code too, so it's done in here.
+    :returned(value) => Attempt<Value>.passed(Product { text: "{value}", value })
+    :rejected => :rejected
+    :failed(reason) => :faulty([:failed(reason)])
+  })
+
+  match take performed {
+    :stopped(fault) => :faulty([fault])
+    :finished(:passed(product)) => {
+      faults = broken_checks(interface, Call { operation, arguments, result: product.value })
+      if faults.is_empty() { :passed(product) } else { :faulty(faults) }
+    }
+    :finished(other) => other
+  }
+}
+
+// Checks often call the library, so one that panics or runs away counts as broken.
+fn broken_checks<Value: Copy + Owned + Shown>(
+  interface: Interface<Value>,
+  call: Call<Value>,
+) -> List<Fault> {
+  var faults = List<Fault>()
+  for check in interface.checks {
+    if contain(interface.limits, () => check.holds(call)) is not :finished(true) {
+      faults.push(:check(check.name))
+    }
+  }
+
+  faults
+}
+
+type Contained<T> = finished(T) | stopped(Fault)
+
+fn contain<T: Copy + Owned, E: Copy>(
+  limits: tasks.Limits,
+  work: concurrent fn() -> T fails E,
+) -> Contained<T> fails E | Interrupted {
+  answer = tasks.isolated(limits, f: work) catch tasks.StopReport(report) {
+    return :stopped(match report.reason {
+      :panic => :panicked
+      :cpu => :out_of_time
+      :memory => :out_of_memory
+      :canceled | :shutdown => fail Interrupted {}
+    })
+  }
+
+  // Canceling makes the library's waits fail, and it mustn't get the blame for that.
+  if tasks.is_canceled() { fail Interrupted {} }
+  :finished(answer)
+}

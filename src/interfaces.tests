@@ -1,0 +1,16 @@
+import ./arithmetic { arithmetic, avoids }
+
+test "a name can't be used twice" {
+  var interface = arithmetic([1])
+  interface.add_check("lucky", avoids(_, 13))
+  expect interface.add_operation("add", [], "number") fails :operation("add")
+  expect interface.add_check("lucky", avoids(_, 4)) fails :check("lucky")
+}
+
+test "seeds that print alike are refused, unless their kinds differ" {
+  var interface = arithmetic([1])
+  expect interface.add_seeds("number", [2, 1]) fails :seed(Seed { kind: "number", text: "1" })
+  expect interface.add_seeds("number", [2, 2]) fails :seed(Seed { kind: "number", text: "2" })
+  interface.add_seeds("index", [1])
+  expect interface.seeds.values() == [1, 1]
+}
