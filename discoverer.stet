@@ -6,6 +6,7 @@ pub module
 import ./src/calls
 import ./src/interfaces
 import ./src/recipes
+import ./src/regressions
 
 pub type Call<Value: Copy + Owned + Shown> = interfaces.Call<Value>
 pub type Duplicate = interfaces.Duplicate
@@ -20,3 +21,17 @@ pub type Recipe = recipes.Recipe
 pub type Seed = recipes.Seed
 pub type Source = recipes.Source
 pub type Step = recipes.Step
+
+pub type Change = regressions.Change
+pub type Regression = regressions.Regression
+pub type RegressionTest = regressions.RegressionTest
+
+// Runs a regression test, and fails with a Regression unless every step gives its recorded result
+// and passes the interface's checks.
+pub fn verify<Value: Copy + Owned + Shown, E: Copy>(
+  interface: Interface<Value>,
+  perform: concurrent fn(Str, [Value]) -> Outcome<Value> fails E,
+  saved: RegressionTest,
+) fails E | Interrupted | Regression uses tasks {
+  regressions.verify(interface, saved, perform)
+}

@@ -2,6 +2,7 @@
 
 import ./calls { Outcome }
 import ./interfaces { Call, Interface }
+import ./recipes { Operation, Recipe, Seed, Source, Step }
 
 pub fn arithmetic(seeds: [Int]) -> Interface<Int> {
   var interface = Interface<Int>.new()
@@ -23,3 +24,22 @@ pub fn calculate(operation: Str, arguments: [Int]) -> Outcome<Int> {
 
 pub fn is_below(call: Call<Int>, limit: Int) -> Bool { call.result < limit }
 pub fn avoids(call: Call<Int>, number: Int) -> Bool { call.result != number }
+
+// Builds a recipe from lines such as "add v0 1".
+pub fn recipe_of(lines: [Str]) -> Recipe {
+  var recipe = Recipe.new()
+  for line in lines {
+    words = line.words().list()
+    arguments = words[1..].map(source_of)
+    kinds = List<Text>.filled(arguments.size, "number")
+    operation = Operation { name: words[0], arguments: kinds, result: "number" }
+    recipe.push(Step { operation, arguments })
+  }
+
+  recipe
+}
+
+fn source_of(word: Str) -> Source {
+  position = word.strip_prefix("v") else return :seed(Seed { kind: "number", text: word })
+  :result(position.to_int() else panic("a number follows the v"))
+}

@@ -2,7 +2,7 @@
 
 import tasks
 
-import ./recipes { Operation, Seed }
+import ./recipes { Operation, Seed, Step }
 
 // A call that returned, as a check sees it.
 pub data Call<Value: Copy + Owned + Shown> {
@@ -67,4 +67,12 @@ pub fn Interface.add_check(edit self, name: Str, take holds: fn(Call<Value>) -> 
     fails Duplicate {
   if @checks.any(check => check.name == name) { fail :check(name) }
   @checks.push(Check { name, holds })
+}
+
+// Looks up a step's arguments among the seeds and the results of the steps before it.
+internal fn Interface.arguments_of(self, step: Step, results: [Value]) -> List<Value> {
+  step.arguments.map(source => match source {
+    :seed(seed) => @seeds.get(seed) else panic("a recipe is only run if its seeds are listed")
+    :result(at) => results[at]
+  })
 }

@@ -1,6 +1,8 @@
 // Recipes are sequences of calls. They hold names and no values, so they can be saved, and run
 // again on a later version of the library.
 
+import json { Json }
+
 // A name for the values that can stand in for one another, such as "date" or "day count".
 pub type Kind = Text
 
@@ -17,6 +19,11 @@ pub data Step { operation: Operation, arguments: List<Source> }
 pub type Recipe { pub readonly steps: List<Step> }
   // Every argument is a seed or the result of an earlier call, and is of the right kind.
   claim every at, step in @steps { is_supplied(step, @steps, at) }
+
+Recipe is Equal
+pub Source is Json
+pub Step is Json
+pub Recipe is Json
 
 // Whether the seeds and the first `count` steps give a step all the arguments that it asks for.
 pub spec fn is_supplied(step: Step, steps: [Step], count: Int) -> Bool {
