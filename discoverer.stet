@@ -4,6 +4,7 @@
 pub module
 
 import ./src/calls
+import ./src/failures
 import ./src/interfaces
 import ./src/recipes
 import ./src/regressions
@@ -12,6 +13,7 @@ pub type Call<Value: Copy + Owned + Shown> = interfaces.Call<Value>
 pub type Duplicate = interfaces.Duplicate
 pub type Interface<Value: Copy + Owned + Shown> = interfaces.Interface<Value>
 
+pub type Failure = failures.Failure
 pub type Fault = calls.Fault
 pub type Interrupted = calls.Interrupted
 pub type Outcome<Value> = calls.Outcome<Value>

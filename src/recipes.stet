@@ -50,12 +50,17 @@ internal fn Recipe.push(edit self, take step: Step) {
 
 // Returns the positions of the steps that `last` depends on, in order.
 internal fn Recipe.needed_by(self, last: Step) -> List<Size> {
+  claim result.size <= @steps.size
+
   var needed = Set.of(last.inputs()), visited = 0
   while visited < needed.size {
+    invariant every at in 0..visited { needed.key_at(at) < @steps.size }
+
     needed.extend(@steps[needed.key_at(visited)].inputs())
     visited += 1
   }
 
+  proof pigeonhole_in_range(needed.keys(), at => at, 0, @steps.size)
   needed.into_list().sorted()
 }
 
@@ -63,6 +68,7 @@ internal fn Recipe.needed_by(self, last: Step) -> List<Size> {
 internal fn Recipe.leading_to(self, last: Step) -> Recipe {
   proved require is_supplied(last, @steps, @steps.size)
   claim result.steps.last()?.operation == last.operation
+  claim result.steps.size <= @steps.size + 1
 
   var recipe = Recipe.new(), positions = Map<Size, Size>()
   for at in @needed_by(last) {
@@ -80,6 +86,37 @@ spec fn are_moved(positions: Map<Size, Size>, before: [Step], after: [Step]) -> 
   every from, to in positions {
     from < before.size and to < after.size and after[to].operation == before[from].operation
   }
+}
+
+// Returns the recipe without one step, whose result is replaced by `substitute` wherever it's used.
+// Any other step that the last one then has no need of goes too.
+internal fn Recipe.without(self, gone: Size, substitute: Source) -> Recipe {
+  proved require gone < @steps.size - 1
+  proved require gives(substitute, @steps[gone].operation.result, @steps, gone)
+  claim 0 < result.steps.size < @steps.size
+  claim result.steps.last()?.operation == @steps.last()?.operation
+
+  var rest = Recipe { steps: @steps[..gone] }
+  for at in gone + 1..@steps.size - 1 {
+    invariant rest.steps.size == at - 1
+    invariant every to, step in rest.steps {
+      step.operation == @steps[if to < gone { to } else { to + 1 }].operation
+    }
+
+    rest.push(@steps[at].bypassing(gone, substitute))
+  }
+
+  rest.leading_to(@steps[@steps.size - 1].bypassing(gone, substitute))
+}
+
+fn Step.bypassing(self, gone: Size, substitute: Source) -> Step {
+  arguments = @arguments.map(source => match source {
+    :result(at) if at == gone => substitute
+    :result(at) if at > gone => :result(at - 1)
+    :result(_) | :seed(_) => source
+  })
+
+  Step { operation: @operation, arguments }
 }
 
 fn Step.inputs(self) -> List<Size> {

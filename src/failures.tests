@@ -1,0 +1,39 @@
+import ./arithmetic { arithmetic, avoids, calculate, is_below, recipe_of }
+
+fn checked(seeds: [Int]) -> Interface<Int> {
+  var interface = arithmetic(seeds)
+  interface.add_check("small", is_below(_, 10))
+  interface.add_check("lucky", avoids(_, 13))
+  interface
+}
+
+fn trimmed(seeds: [Int], check: Str, lines: [Str]) -> Failure {
+  interface = checked(seeds)
+  failure = reproduce(interface, recipe_of(lines), :check(check), calculate)
+  trim(interface, failure else panic("the test's recipe fails"), calculate)
+}
+
+test "steps that cancel out are dropped together" {
+  failure = trimmed([3], "small", ["add 3 3", "negate v0", "negate v1", "add v2 v0"])
+  expect "{failure}" == """
+    add breaks the check "small":
+      v0 = add(3, 3)  // 6
+      v1 = add(v0, v0)
+    """
+}
+
+test "a seed stands in for the steps that led to a result" {
+  failure = trimmed([2, 9], "small", ["add 2 2", "add v0 v0", "add v1 2"])
+  expect failure.recipe == recipe_of(["add 9 2"])
+}
+
+test "a shorter recipe isn't kept if only another check fails" {
+  lines = ["add 2 2", "add v0 9"]
+  expect trimmed([2, 9], "small", lines).recipe == recipe_of(["add 2 9"])
+  expect trimmed([2, 9], "lucky", lines).recipe == recipe_of(lines)
+}
+
+test "a recipe doesn't reproduce a fault by passing, being rejected or failing early" {
+  lines = each(["add 1 1", "negate v0"], ["negate 1", "halve v0"], ["add 9 1", "negate v0"])
+  expect reproduce(checked([1, 9]), recipe_of(lines), :check("small"), calculate) is none
+}
