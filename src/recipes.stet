@@ -48,15 +48,15 @@ internal fn Recipe.push(edit self, take step: Step) {
   @steps.push(step)
 }
 
-// Returns the positions of the steps that `last` depends on, in order.
-internal fn Recipe.needed_by(self, last: Step) -> List<Size> {
+// Returns the positions of the steps that it takes to make these arguments, in order.
+internal fn Recipe.needed_by(self, arguments: [Source]) -> List<Size> {
   claim result.size <= @steps.size
 
-  var needed = Set.of(last.inputs()), visited = 0
+  var needed = Set.of(positions_in(arguments)), visited = 0
   while visited < needed.size {
     invariant every at in 0..visited { needed.key_at(at) < @steps.size }
 
-    needed.extend(@steps[needed.key_at(visited)].inputs())
+    needed.extend(positions_in(@steps[needed.key_at(visited)].arguments))
     visited += 1
   }
 
@@ -71,7 +71,7 @@ internal fn Recipe.leading_to(self, last: Step) -> Recipe {
   claim result.steps.size <= @steps.size + 1
 
   var recipe = Recipe.new(), positions = Map<Size, Size>()
-  for at in @needed_by(last) {
+  for at in @needed_by(last.arguments) {
     invariant are_moved(positions, @steps, recipe.steps)
 
     recipe.push(@steps[at].renumbered(positions))
@@ -119,8 +119,8 @@ fn Step.bypassing(self, gone: Size, substitute: Source) -> Step {
   Step { operation: @operation, arguments }
 }
 
-fn Step.inputs(self) -> List<Size> {
-  @arguments.filter_map(source => if source is :result(at) { at } else { none })
+fn positions_in(arguments: [Source]) -> List<Size> {
+  arguments.filter_map(source => if source is :result(at) { at } else { none })
 }
 
 fn Step.renumbered(self, positions: Map<Size, Size>) -> Step {

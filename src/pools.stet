@@ -1,0 +1,118 @@
+// The values that the search can use as arguments, each with the recipe that made it.
+
+import random { Rng }
+
+import ./calls { Product }
+import ./recipes { Kind, Operation, Recipe, Seed, Source, Step, gives, is_supplied }
+
+// How often a call shares a value between its arguments, as remove(add(set, x), x) does. Separate
+// draws from a large pool would almost never do that.
+const sharing_chance = 0.25
+
+// The recipes share their steps in one history, which has only calls that passed. A value's own
+// recipe is the part of the history that leads to it.
+internal type Pool<Value: Owned> {
+  internal readonly history: Recipe,
+  internal readonly results: List<Value>,
+  shelves: Map<Kind, Shelf>,
+}
+  claim @results.size == @history.steps.size
+  claim every kind, shelf in @shelves { shelf.holds_only(kind, @history.steps) }
+
+// The values of one kind. `lengths` has the shortest known recipe's length for each value's text.
+type Shelf { by_length: Map<Size, List<Source>> = Map(), lengths: Map<Text, Size> = Map() }
+
+spec fn Shelf.holds_only(self, kind: Str, steps: [Step]) -> Bool {
+  every _, sources in @by_length {
+    every source in sources { gives(source, kind, steps, steps.size) }
+  }
+}
+
+fn Shelf.add(edit self, take source: Source, take text: Text, length: Size) {
+  @by_length.get_or_insert(length, []).push(source)
+  @lengths[text] = length
+}
+
+fn Shelf.least_length(self) -> Size { @by_length.keys().min() else panic("no shelf is empty") }
+
+internal fn Pool.new(seeds: [Seed]) -> Pool<Value> {
+  var shelves = Map<Kind, Shelf>()
+  for seed in seeds {
+    shelves.get_or_insert(seed.kind, Shelf {}).add(:seed(seed), seed.text, 0)
+  }
+
+  Pool { history: Recipe.new(), results: [], shelves }
+}
+
+internal fn Pool.has(self, kind: Str) -> Bool { @shelves.has(kind) }
+
+// Keeps the result of a call that passed, if it's new for its kind. A shorter way to a known value
+// is kept too, since the first way may have been too long to extend.
+internal fn Pool.offer(edit self, take step: Step, take product: Product<Value>) {
+  proved require is_supplied(step, @history.steps, @history.steps.size)
+
+  length = @length_of(step)
+  edit shelf = @shelves.get_or_insert(step.operation.result, Shelf {})
+  if shelf.lengths.get(product.text) is some(known) and known <= length { return }
+
+  shelf.add(:result(@results.size), product.text, length)
+  @history.push(step)
+  @results.push(product.value)
+}
+
+// Counts the steps in a call's recipe, including the call itself.
+internal fn Pool.length_of(self, step: Step) -> Size { @history.needed_by(step.arguments).size + 1 }
+
+// Draws the arguments for an operation whose kinds are all in the pool. The call's recipe is only
+// longer than `max_length` if each argument is one of the shortest of its kind.
+internal fn Pool.draw(self, operation: Operation, max_length: Size, edit rng: Rng) -> Step {
+  claim result.operation == operation and is_supplied(result, @history.steps, @history.steps.size)
+
+  lengths = @draw_lengths(operation.arguments, max_length, edit rng)
+  var arguments = List<Source>()
+  for at, kind in operation.arguments {
+    sources = @shelf(kind).by_length.get(lengths[at]) else panic("the length came from this shelf")
+    arguments.push(sources[rng.below(sources.size)])
+  }
+
+  if arguments.size > 1 and rng.chance(sharing_chance) {
+    at = rng.below(arguments.size)
+    related = @ingredients(arguments[..at] + arguments[at + 1..], operation.arguments[at])
+    if not related.is_empty() { arguments[at] = related[rng.below(related.size)] }
+  }
+
+  Step { operation, arguments }
+}
+
+// A length is drawn before a value, or the many long recipes would crowd out the seeds.
+fn Pool.draw_lengths(self, kinds: [Kind], max_length: Size, edit rng: Rng) -> List<Size> {
+  var lengths = kinds.map(kind => @shelf(kind).least_length())
+  var spare = max(max_length - 1 - lengths.sum(), 0)
+
+  // The arguments that go first get most of what's spare.
+  var order = List.filled_by(kinds.size, at => at)
+  rng.shuffle(edit order)
+  for at in order {
+    fitting = @shelf(kinds[at]).by_length.keys().filter(length => length <= lengths[at] + spare)
+    chosen = fitting[rng.below(fitting.size)]
+    spare -= chosen - lengths[at]
+    lengths[at] = chosen
+  }
+
+  lengths
+}
+
+// Lists the values of one kind that are among these arguments, or went into making them.
+fn Pool.ingredients(self, arguments: [Source], kind: Str) -> List<Source> {
+  claim every source in result { gives(source, kind, @history.steps, @history.steps.size) }
+
+  earlier = @history.needed_by(arguments).flat_map(at => @history.steps[at].arguments)
+  (arguments + earlier).filter(source => match source {
+    :seed(seed) => seed.kind == kind
+    :result(at) => @history.steps[at].operation.result == kind
+  })
+}
+
+fn Pool.shelf(self, kind: Str) -> read Shelf {
+  @shelves.get(kind) else panic("arguments are only drawn for an operation that can be supplied")
+}
