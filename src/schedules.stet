@@ -1,0 +1,32 @@
+// Decides which operation gets each turn of the search.
+
+import random { Rng }
+
+import ./calls { Attempt }
+
+// How an operation's calls ended. Runs for trimming and for confirming aren't counted.
+pub data Tally { passed: Size = 0, rejected: Size = 0, failed: Size = 0 }
+
+// `idle_turns` counts the turns since the operation last had arguments that it hadn't tried.
+internal data Progress { tally: Tally = Tally {}, idle_turns: Size = 0 }
+
+internal fn Progress.record<Value>(edit self, attempted: Attempt<Value>) {
+  @idle_turns = 0
+  match attempted {
+    :passed(_) => @tally.passed += 1
+    :rejected => @tally.rejected += 1
+    :faulty(_) => @tally.failed += 1
+  }
+}
+
+// Idle turns count like successes. Otherwise an operation with no arguments, which can only succeed
+// once, would be a favorite forever.
+fn Progress.weight(self) -> F64 { 1.0 / F64(1 + @tally.passed + @idle_turns) }
+
+// Picks one of the candidates, which are positions in `progress`. Half of the turns favor the
+// operations that have rarely succeeded. The rest are shared evenly, so that one that can never
+// succeed doesn't starve the others.
+internal fn pick(candidates: [Size], progress: [Progress], edit rng: Rng) -> Size? {
+  if rng.chance(0.5) { return rng.choice(candidates) }
+  candidates[try rng.weighted(candidates.map(at => progress[at].weight()))]
+}
