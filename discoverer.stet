@@ -8,6 +8,9 @@ import ./src/failures
 import ./src/interfaces
 import ./src/recipes
 import ./src/regressions
+import ./src/reports
+import ./src/schedules
+import ./src/searches
 
 pub type Call<Value: Copy + Owned + Shown> = interfaces.Call<Value>
 pub type Duplicate = interfaces.Duplicate
@@ -27,6 +30,23 @@ pub type Step = recipes.Step
 pub type Change = regressions.Change
 pub type Regression = regressions.Regression
 pub type RegressionTest = regressions.RegressionTest
+
+pub type Flake = reports.Flake
+pub type Options = searches.Options
+pub type Report = reports.Report
+pub type Tally = schedules.Tally
+pub type Unsupplied = reports.Unsupplied
+
+// Explores an interface. `perform` gets an operation's name and arguments, and makes that call. Its
+// outcome should depend on those alone. If it panics or runs away, that's reported as a fault, but
+// if it fails with an E, the search stops and passes that on.
+pub fn discover<Value: Copy + Owned + Shown, E: Copy>(
+  interface: Interface<Value>,
+  perform: concurrent fn(Str, [Value]) -> Outcome<Value> fails E,
+  options: Options = Options {},
+) -> Report fails E | Interrupted uses tasks {
+  searches.discover(interface, options, perform)
+}
 
 // Runs a regression test, and fails with a Regression unless every step gives its recorded result
 // and passes the interface's checks.

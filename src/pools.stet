@@ -19,18 +19,34 @@ internal type Pool<Value: Owned> {
   claim @results.size == @history.steps.size
   claim every kind, shelf in @shelves { shelf.holds_only(kind, @history.steps) }
 
-// The values of one kind. `lengths` has the shortest known recipe's length for each value's text.
-type Shelf { by_length: Map<Size, List<Source>> = Map(), lengths: Map<Text, Size> = Map() }
+// The values of one kind, by the lengths of their shortest known recipes, and by their texts.
+type Shelf { by_length: Map<Size, Set<Source>> = Map(), by_text: Map<Text, Entry> = Map() }
+type Entry { source: Source, length: Size }
+
+spec fn Shelf.has(self, source: Source) -> Bool {
+  any _, sources in @by_length { sources.has(source) }
+}
 
 spec fn Shelf.holds_only(self, kind: Str, steps: [Step]) -> Bool {
-  every _, sources in @by_length {
-    every source in sources { gives(source, kind, steps, steps.size) }
+  every source: Source {
+    if @has(source) { gives(source, kind, steps, steps.size) }
   }
 }
 
 fn Shelf.add(edit self, take source: Source, take text: Text, length: Size) {
-  @by_length.get_or_insert(length, []).push(source)
-  @lengths[text] = length
+  claim every other: Source {
+    if @has(other) { other == old source or (old self).has(other) }
+  }
+
+  if @by_text.get(text) is some(longer) { @remove(longer) }
+  @by_length.get_or_insert(length, Set()).add(source)
+  @by_text[text] = Entry { source, length }
+}
+
+fn Shelf.remove(edit self, entry: Entry) {
+  edit sources = @by_length.get(entry.length) else panic("each entry is filed under its length")
+  sources.swap_remove(entry.source)
+  if sources.is_empty() { _ = @by_length.swap_remove(entry.length) }
 }
 
 fn Shelf.least_length(self) -> Size { @by_length.keys().min() else panic("no shelf is empty") }
@@ -46,14 +62,19 @@ internal fn Pool.new(seeds: [Seed]) -> Pool<Value> {
 
 internal fn Pool.has(self, kind: Str) -> Bool { @shelves.has(kind) }
 
+// Lists the kinds that an operation needs and the pool lacks, once each.
+internal fn Pool.missing_kinds(self, operation: Operation) -> List<Kind> {
+  Set.of(operation.arguments).into_list().filter(kind => not @has(kind))
+}
+
 // Keeps the result of a call that passed, if it's new for its kind. A shorter way to a known value
-// is kept too, since the first way may have been too long to extend.
+// takes the old way's place, which keeps later recipes short and leaves more room to extend them.
 internal fn Pool.offer(edit self, take step: Step, take product: Product<Value>) {
   proved require is_supplied(step, @history.steps, @history.steps.size)
 
   length = @length_of(step)
   edit shelf = @shelves.get_or_insert(step.operation.result, Shelf {})
-  if shelf.lengths.get(product.text) is some(known) and known <= length { return }
+  if shelf.by_text.get(product.text) is some(known) and known.length <= length { return }
 
   shelf.add(:result(@results.size), product.text, length)
   @history.push(step)
@@ -72,7 +93,7 @@ internal fn Pool.draw(self, operation: Operation, max_length: Size, edit rng: Rn
   var arguments = List<Source>()
   for at, kind in operation.arguments {
     sources = @shelf(kind).by_length.get(lengths[at]) else panic("the length came from this shelf")
-    arguments.push(sources[rng.below(sources.size)])
+    arguments.push(sources.key_at(rng.below(sources.size)))
   }
 
   if arguments.size > 1 and rng.chance(sharing_chance) {

@@ -19,6 +19,12 @@ test "a known value is only kept again by a shorter recipe" {
 
   pool.offer(step("add v0 v0"), product(4))
   expect pool.results == [2, 3, 4, 4]
+
+  // The longer way to 4 is no longer drawn.
+  var rng = random.new(1)
+  for _ in 0..100 {
+    expect pool.draw(step("negate 1").operation, 9, edit rng) != step("negate v2")
+  }
 }
 
 test "a value of another kind is new, even if it prints alike" {

@@ -1,0 +1,52 @@
+// What a search found.
+
+import ./calls { Fault }
+import ./failures { Failure }
+import ./recipes { Kind, Recipe }
+import ./schedules { Tally }
+
+pub data Report {
+  // One for each operation and fault, shortest first.
+  failures: List<Failure>,
+  flakes: List<Flake>,
+  unsupplied: List<Unsupplied>,
+  // One for each operation, by its name.
+  tallies: Map<Text, Tally>,
+}
+
+// A recipe that had a fault at its last step, and didn't when it was run again.
+pub data Flake { recipe: Recipe, fault: Fault }
+
+// An operation that needs kinds of which there was no seed, and which no call that passed gave.
+pub data Unsupplied { operation: Text, missing: List<Kind> }
+
+pub Report is Shown {
+  fn text(self) -> Text {
+    var lines = @failures.map(failure => "{failure}")
+    for flake in @flakes { lines.push("{flake}") }
+    for name, tally in @tallies {
+      lines.push(
+        if @unsupplied.first_where(entry => entry.operation == name) is some(entry) {
+          "{entry}"
+        } else {
+          "{name}: {tally.passed} passed, {tally.rejected} rejected, {tally.failed} failed"
+        }
+      )
+    }
+
+    lines.join("\n")
+  }
+}
+
+pub Flake is Shown {
+  fn text(self) -> Text {
+    listing = "{@recipe}".replace("\n", "\n  ")
+    "this sometimes {@fault}:\n  {listing}"
+  }
+}
+
+pub Unsupplied is Shown {
+  fn text(self) -> Text {
+    "{@operation}: never supplied, for lack of {@missing.join(" and ")}"
+  }
+}

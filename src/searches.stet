@@ -1,0 +1,144 @@
+// The search, which takes turns at calling an operation on values from the pool.
+
+import random { Rng }
+
+import ./calls { Fault, Interrupted, Outcome, attempt }
+import ./failures { Failure, reproduce, trim }
+import ./interfaces { Interface }
+import ./pools { Pool }
+import ./recipes { Kind, Operation, Recipe, Source, Step, is_supplied }
+import ./reports { Flake, Report, Unsupplied }
+import ./schedules { Progress, Tally, pick }
+
+pub data Options {
+  // Each turn makes at most one new call. Trimming and confirming make others.
+  turns: Size = 10_000,
+
+  // A recipe has no more steps than this, unless its arguments have no shorter recipes.
+  max_length: Size = 12,
+
+  random_seed: Int = 0,
+}
+
+// Short recipes are drawn often and are soon used up, so one draw is often a call that was tried.
+const draws_per_turn = 8
+
+// `progress`, `ready` and `tried` know an operation by its position in `operations`.
+type Search<Value: Copy + Owned + Shown> {
+  interface: read Interface<Value>,
+  options: Options,
+  operations: List<Operation>,
+  progress: List<Progress>,
+  pool: Pool<Value>,
+  rng: Rng,
+  ready: List<Size> = [],
+  tried: Set<(Size, List<Source>)> = Set(),
+  failures: Map<(Text, Fault), Failure> = Map(),
+  flakes: Map<(Text, Fault), Flake> = Map(),
+}
+
+pub fn discover<Value: Copy + Owned + Shown, E: Copy>(
+  interface: Interface<Value>,
+  options: Options,
+  perform: concurrent fn(Str, [Value]) -> Outcome<Value> fails E,
+) -> Report fails E | Interrupted {
+  var search = Search<Value> {
+    interface,
+    options,
+    operations: interface.operations.values(),
+    progress: List.filled(interface.operations.size, Progress {}),
+    pool: Pool<Value>.new(interface.seeds.keys()),
+    rng: random.new(options.random_seed),
+  }
+
+  search.update_ready()
+  for _ in 0..options.turns {
+    chosen = pick(search.ready, search.progress, edit search.rng) else break
+    search.take_turn(chosen, perform)
+  }
+
+  search.report()
+}
+
+fn Search.take_turn<Value: Copy + Owned + Shown, E: Copy>(
+  edit self,
+  chosen: Size,
+  perform: concurrent fn(Str, [Value]) -> Outcome<Value> fails E,
+) fails E | Interrupted {
+  // The pool is only offered a call that has just passed, so no other is ever extended.
+  claim before Pool<Value>.offer(_, step, product) {
+    last attempt<Value>(_, operation) returned :passed(made)
+      and operation == step.operation.name
+      and identical(made, product)
+  }
+
+  step = @draw_untried(chosen) else {
+    @progress[chosen].idle_turns += 1
+    return
+  }
+
+  arguments = @interface.arguments_of(step, @pool.results)
+  attempted = attempt(@interface, step.operation.name, arguments, perform)
+  @progress[chosen].record(attempted)
+  match take attempted {
+    :passed(product) => {
+      is_new_kind = not @pool.has(step.operation.result)
+      @pool.offer(step, product)
+      if is_new_kind { @update_ready() }
+    }
+    :rejected => {}
+    :faulty(faults) => for fault in faults { @investigate(step, fault, perform) }
+  }
+}
+
+fn Search.draw_untried(edit self, chosen: Size) -> Step? {
+  for _ in 0..draws_per_turn {
+    step = @pool.draw(@operations[chosen], @options.max_length, edit @rng)
+    if @tried.put((chosen, step.arguments)) { return step }
+  }
+
+  none
+}
+
+// Confirms and trims a fault's recipe, unless one that's as short is known.
+fn Search.investigate<Value: Copy + Owned + Shown, E: Copy>(
+  edit self,
+  step: Step,
+  fault: Fault,
+  perform: concurrent fn(Str, [Value]) -> Outcome<Value> fails E,
+) fails E | Interrupted {
+  proved require is_supplied(step, @pool.history.steps, @pool.history.steps.size)
+
+  key = (copy step.operation.name, copy fault)
+  if @failures.get(key) is some(known) and known.recipe.steps.size <= @pool.length_of(step) {
+    return
+  }
+
+  recipe = @pool.history.leading_to(step)
+  if reproduce(@interface, recipe, fault, perform) is some(failure) {
+    @failures[key] = trim(@interface, failure, perform)
+  } else if not @flakes.has(key) {
+    @flakes[key] = Flake { recipe, fault }
+  }
+}
+
+fn Search.update_ready(edit self) {
+  @ready.clear()
+  for at, operation in @operations {
+    if @pool.missing_kinds(operation).is_empty() { @ready.push(at) }
+  }
+}
+
+fn Search.report(self) -> Report {
+  var unsupplied = List<Unsupplied>(), tallies = Map<Text, Tally>()
+  for at, operation in @operations {
+    tallies[operation.name] = @progress[at].tally
+    missing = @pool.missing_kinds(operation)
+    if not missing.is_empty() {
+      unsupplied.push(Unsupplied { operation: operation.name, missing })
+    }
+  }
+
+  failures = @failures.values().sorted_by(failure => failure.recipe.steps.size)
+  Report { failures, flakes: @flakes.values(), unsupplied, tallies }
+}

@@ -1,0 +1,81 @@
+import ./arithmetic { arithmetic, avoids, calculate, is_below }
+
+const brief = Options { turns: 500 }
+
+test "a fault that takes several calls is found, and reported once" {
+  var interface = arithmetic([1])
+  interface.add_check("not 8", avoids(_, 8))
+  failures = discover(interface, Options {}, calculate).failures
+  expect failures.count(failure => failure.operation() == "add") == 1
+  expect "{failures[0]}" == """
+    add breaks the check "not 8":
+      v0 = add(1, 1)  // 2
+      v1 = add(v0, v0)  // 4
+      v2 = add(v1, v1)
+    """
+}
+
+test "each check that a call breaks gets a failure of its own" {
+  var interface = arithmetic([5])
+  interface.add_check("small", is_below(_, 10))
+  interface.add_check("not 10", avoids(_, 10))
+  failures = discover(interface, brief, calculate).failures
+  expect failures[..2].map(failure => failure.fault) == [:check("small"), :check("not 10")]
+}
+
+test "an operation is unsupplied if the only way to its kind never passes" {
+  var interface = Interface<Int>.new()
+  interface.add_operation("join", ["file", "path", "mode", "file"], "file")
+  interface.add_operation("open", ["path"], "file")
+  interface.add_seeds("path", [1])
+  interface.add_check("small", is_below(_, 10))
+  outcome = each(Outcome<Int>.rejected, :failed("no disk"), :returned(10))
+  report = discover(interface, brief, (_, _) => outcome)
+  expect report.unsupplied == [Unsupplied { operation: "join", missing: ["file", "mode"] }]
+  expect report.tallies.get("join") == Tally {}
+}
+
+test "a chain of kinds is followed to its end, even past the limit on length" {
+  var interface = Interface<Int>.new()
+  interface.add_operation("start", [], "kind 0")
+  for n in 0..30 {
+    interface.add_operation("step {n}", ["kind {n}", "kind {n}"], "kind {n + 1}")
+  }
+
+  report = discover(interface, brief, (_, _) => :returned(0))
+  expect report.unsupplied.is_empty()
+  expect report.tallies.all((_, tally) => tally == Tally { passed: 1 })
+}
+
+test "a search with nothing to call ends at once" {
+  endless = Options { turns: 1 << 50 }
+  expect discover(Interface<Int>.new(), endless, calculate).tallies.is_empty()
+  expect discover(arithmetic([]), endless, calculate).unsupplied.size == 3
+}
+
+port Calls {
+  next() -> Int
+}
+
+shared type Counter { count: Int = 0 }
+
+Counter is Calls {
+  fn next(edit self) -> Int {
+    @count += 1
+    @count
+  }
+}
+
+test "a fault that doesn't come back is a flake, and not a failure" with Calls = Counter {} {
+  var interface = Interface<Int>.new()
+  interface.add_operation("connect", [], "connection")
+  report = discover(interface, brief, (_, _) => if Calls.next() == 1 {
+    :failed("cold")
+  } else {
+    :returned(0)
+  })
+
+  expect report.failures.is_empty()
+  expect report.flakes.map(flake => "{flake}")
+    == ["this sometimes fails with \"cold\":\n  v0 = connect()"]
+}
