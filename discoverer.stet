@@ -55,5 +55,5 @@ pub fn verify<Value: Copy + Owned + Shown, E: Copy>(
   perform: concurrent fn(Str, [Value]) -> Outcome<Value> fails E,
   saved: RegressionTest,
 ) fails E | Interrupted | Regression uses tasks {
-  regressions.verify(interface, saved, perform)
+  if regressions.find_regression(interface, saved, perform) is some(regression) { fail regression }
 }

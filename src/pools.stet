@@ -4,6 +4,7 @@ import random { Rng }
 
 import ./calls { Product }
 import ./recipes { Kind, Operation, Recipe, Seed, Source, Step, gives, is_supplied }
+import ./regressions { RegressionTest }
 
 // How often a call shares a value between its arguments, as remove(add(set, x), x) does. Separate
 // draws from a large pool would almost never do that.
@@ -79,6 +80,19 @@ internal fn Pool.offer(edit self, take step: Step, take product: Product<Value>)
   shelf.add(:result(@results.size), product.text, length)
   @history.push(step)
   @results.push(product.value)
+}
+
+// Returns a call's recipe as a test, with the results that its steps gave during the search.
+internal fn Pool.test_of<Value: Owned + Shown>(
+  self,
+  step: Step,
+  take result: Text,
+) -> RegressionTest {
+  proved require is_supplied(step, @history.steps, @history.steps.size)
+
+  var results = @history.needed_by(step.arguments).map(at => "{@results[at]}")
+  results.push(result)
+  RegressionTest { recipe: @history.leading_to(step), results }
 }
 
 // Counts the steps in a call's recipe, including the call itself.

@@ -36,25 +36,24 @@ pub Regression is Shown {
   }
 }
 
-pub fn verify<Value: Copy + Owned + Shown, E: Copy>(
+// Runs a test, and returns none if it passes.
+pub fn find_regression<Value: Copy + Owned + Shown, E: Copy>(
   interface: Interface<Value>,
   saved: RegressionTest,
   perform: concurrent fn(Str, [Value]) -> Outcome<Value> fails E,
-) fails E | Interrupted | Regression {
+) -> Regression? fails E | Interrupted {
   // A test only passes if a run of its recipe has just given all of its recorded results.
-  claim if succeeds {
+  claim if succeeds and result is none {
     any run<Value>(_, recipe) returned rerun {
       recipe == saved.recipe and rerun.results == saved.results
     }
   }
 
   if saved.recipe.steps.find_where(step => not can_take(interface, step)) is some(at) {
-    fail saved.regression(at, :outdated)
+    return saved.regression(at, :outdated)
   }
 
-  if saved.first_change(run(interface, saved.recipe, perform)) is some(regression) {
-    fail regression
-  }
+  saved.first_change(run(interface, saved.recipe, perform))
 }
 
 fn can_take<Value: Copy + Owned + Shown>(interface: Interface<Value>, step: Step) -> Bool {

@@ -9,13 +9,11 @@ fn recorded() -> RegressionTest {
 
 // Says how the test fares with a library whose halve gives this outcome.
 fn verdict(interface: Interface<Int>, halved: Outcome<Int>) -> Text {
-  verify(interface, recorded(), (operation, arguments) => {
+  found = find_regression(interface, recorded(), (operation, arguments) => {
     if operation == "halve" { halved } else { calculate(operation, arguments) }
-  }) catch problem {
-    return "{problem}"
-  }
+  })
 
-  "passes"
+  if found is some(regression) { "{regression}" } else { "passes" }
 }
 
 test "a test passes on the same library, whatever the order of the seeds" {
@@ -34,11 +32,8 @@ test "a test names the first step that changed" {
 }
 
 test "a test is outdated once its seed has gone" {
-  expect verify(arithmetic([1]), recorded(), calculate) fails Regression {
-    at: 0,
-    change: :outdated,
-    ..,
-  }
+  expect find_regression(arithmetic([1]), recorded(), calculate)
+    is some(Regression { at: 0, change: :outdated, .. })
 }
 
 test "a test is outdated once its operation has gone or has other kinds" {
@@ -46,7 +41,8 @@ test "a test is outdated once its operation has gone or has other kinds" {
   interface.add_seeds("number", [1, 3])
   interface.add_operation("add", ["number", "number"], "number")
   if each(false, true) { interface.add_operation("halve", ["even number"], "number") }
-  expect verify(interface, recorded(), calculate) fails Regression { at: 1, change: :outdated, .. }
+  expect find_regression(interface, recorded(), calculate)
+    is some(Regression { at: 1, change: :outdated, .. })
 }
 
 test "a saved test reads back the same" {

@@ -3,19 +3,22 @@
 import ./calls { Fault }
 import ./failures { Failure }
 import ./recipes { Kind, Recipe }
+import ./regressions { RegressionTest }
 import ./schedules { Tally }
 
 pub data Report {
   // One for each operation and fault, shortest first.
   failures: List<Failure>,
+  tests: List<RegressionTest>,
   flakes: List<Flake>,
   unsupplied: List<Unsupplied>,
   // One for each operation, by its name.
   tallies: Map<Text, Tally>,
 }
 
-// A recipe that had a fault at its last step, and didn't when it was run again.
-pub data Flake { recipe: Recipe, fault: Fault }
+// A recipe that did something else when it was run again, and so is neither a failure nor a test.
+// `fault` is what its last step had the first time, or none if that step passed.
+pub data Flake { recipe: Recipe, fault: Fault? }
 
 // An operation that needs kinds of which there was no seed, and which no call that passed gave.
 pub data Unsupplied { operation: Text, missing: List<Kind> }
@@ -34,6 +37,7 @@ pub Report is Shown {
       )
     }
 
+    lines.push(@tests.size.with_noun("regression test", "regression tests"))
     lines.join("\n")
   }
 }
@@ -41,7 +45,8 @@ pub Report is Shown {
 pub Flake is Shown {
   fn text(self) -> Text {
     listing = "{@recipe}".replace("\n", "\n  ")
-    "this sometimes {@fault}:\n  {listing}"
+    trouble = if @fault is some(fault) { "sometimes {fault}" } else { "varies from run to run" }
+    "this {trouble}:\n  {listing}"
   }
 }
 

@@ -7,8 +7,10 @@ import ./failures { Failure, reproduce, trim }
 import ./interfaces { Interface }
 import ./pools { Pool }
 import ./recipes { Kind, Operation, Recipe, Source, Step, is_supplied }
+import ./regressions { RegressionTest, find_regression }
 import ./reports { Flake, Report, Unsupplied }
 import ./schedules { Progress, Tally, pick }
+import ./shortlists { Shortlist }
 
 pub data Options {
   // Each turn makes at most one new call. Trimming and confirming make others.
@@ -17,24 +19,26 @@ pub data Options {
   // A recipe has no more steps than this, unless its arguments have no shorter recipes.
   max_length: Size = 12,
 
+  tests_per_operation: Size = 20,
   random_seed: Int = 0,
 }
 
 // Short recipes are drawn often and are soon used up, so one draw is often a call that was tried.
 const draws_per_turn = 8
 
-// `progress`, `ready` and `tried` know an operation by its position in `operations`.
+// `progress`, `shortlists`, `ready` and `tried` know an operation by its position in `operations`.
 type Search<Value: Copy + Owned + Shown> {
   interface: read Interface<Value>,
   options: Options,
   operations: List<Operation>,
   progress: List<Progress>,
+  shortlists: List<Shortlist>,
   pool: Pool<Value>,
   rng: Rng,
   ready: List<Size> = [],
   tried: Set<(Size, List<Source>)> = Set(),
   failures: Map<(Text, Fault), Failure> = Map(),
-  flakes: Map<(Text, Fault), Flake> = Map(),
+  flakes: Map<(Text, Fault?), Flake> = Map(),
 }
 
 pub fn discover<Value: Copy + Owned + Shown, E: Copy>(
@@ -47,6 +51,7 @@ pub fn discover<Value: Copy + Owned + Shown, E: Copy>(
     options,
     operations: interface.operations.values(),
     progress: List.filled(interface.operations.size, Progress {}),
+    shortlists: List.filled(interface.operations.size, Shortlist.new(options.tests_per_operation)),
     pool: Pool<Value>.new(interface.seeds.keys()),
     rng: random.new(options.random_seed),
   }
@@ -57,7 +62,8 @@ pub fn discover<Value: Copy + Owned + Shown, E: Copy>(
     search.take_turn(chosen, perform)
   }
 
-  search.report()
+  tests = search.confirm_tests(perform)
+  search.report(tests)
 }
 
 fn Search.take_turn<Value: Copy + Owned + Shown, E: Copy>(
@@ -82,6 +88,11 @@ fn Search.take_turn<Value: Copy + Owned + Shown, E: Copy>(
   @progress[chosen].record(attempted)
   match take attempted {
     :passed(product) => {
+      @shortlists[chosen].offer(
+        product.text,
+        @pool.length_of(step),
+        () => @pool.test_of(step, product.text),
+      )
       is_new_kind = not @pool.has(step.operation.result)
       @pool.offer(step, product)
       if is_new_kind { @update_ready() }
@@ -117,9 +128,34 @@ fn Search.investigate<Value: Copy + Owned + Shown, E: Copy>(
   recipe = @pool.history.leading_to(step)
   if reproduce(@interface, recipe, fault, perform) is some(failure) {
     @failures[key] = trim(@interface, failure, perform)
-  } else if not @flakes.has(key) {
-    @flakes[key] = Flake { recipe, fault }
+  } else {
+    @note_flake(step.operation.name, Flake { recipe, fault })
   }
+}
+
+// Runs each shortlisted test from its seeds, and returns those that pass.
+fn Search.confirm_tests<Value: Copy + Owned + Shown, E: Copy>(
+  edit self,
+  perform: concurrent fn(Str, [Value]) -> Outcome<Value> fails E,
+) -> List<RegressionTest> fails E | Interrupted {
+  var tests = List<RegressionTest>()
+  for candidate in take @shortlists.flat_map(shortlist => shortlist.candidates) {
+    recipe = candidate.recorded.recipe
+    if find_regression(@interface, candidate.recorded, perform) is some(regression) {
+      step = recipe.steps[regression.at]
+      @note_flake(step.operation.name, Flake { recipe: recipe.leading_to(step), fault: none })
+    } else {
+      tests.push(candidate.recorded)
+    }
+  }
+
+  tests
+}
+
+// Keeps the first flake for each operation and fault.
+fn Search.note_flake(edit self, take operation: Text, take flake: Flake) {
+  key = (operation, copy flake.fault)
+  if not @flakes.has(key) { @flakes[key] = flake }
 }
 
 fn Search.update_ready(edit self) {
@@ -129,7 +165,7 @@ fn Search.update_ready(edit self) {
   }
 }
 
-fn Search.report(self) -> Report {
+fn Search.report(self, take tests: List<RegressionTest>) -> Report {
   var unsupplied = List<Unsupplied>(), tallies = Map<Text, Tally>()
   for at, operation in @operations {
     tallies[operation.name] = @progress[at].tally
@@ -140,5 +176,5 @@ fn Search.report(self) -> Report {
   }
 
   failures = @failures.values().sorted_by(failure => failure.recipe.steps.size)
-  Report { failures, flakes: @flakes.values(), unsupplied, tallies }
+  Report { failures, tests, flakes: @flakes.values(), unsupplied, tallies }
 }

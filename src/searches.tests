@@ -79,3 +79,38 @@ test "a fault that doesn't come back is a flake, and not a failure" with Calls =
   expect report.flakes.map(flake => "{flake}")
     == ["this sometimes fails with \"cold\":\n  v0 = connect()"]
 }
+
+test "the regression tests notice a change to any operation" {
+  interface = arithmetic([1, 6])
+  tests = discover(interface, brief, calculate).tests
+  expect tests.size == 3 * 20
+  expect tests.all(saved => find_regression(interface, saved, calculate) is none)
+
+  changed = each("add", "negate", "halve")
+  expect tests.any(
+    saved => find_regression(interface, saved, (operation, arguments) => {
+      if operation == changed and arguments[0] < 0 {
+        :returned(0)
+      } else {
+        calculate(operation, arguments)
+      }
+    }) is not none
+  )
+}
+
+test "an operation gets tests even if its results are never new" {
+  tests = discover(arithmetic([1]), brief, (_, _) => :returned(1)).tests
+  expect tests.map(saved => "{saved}")
+    == ["v0 = add(1, 1)  // 1", "v0 = negate(1)  // 1", "v0 = halve(1)  // 1"]
+}
+
+test "a result that varies is a flake, and is in no test" with Calls = Counter {} {
+  var interface = arithmetic([])
+  interface.add_operation("now", [], "number")
+  report = discover(interface, brief, (operation, arguments) => {
+    if operation == "now" { :returned(Calls.next()) } else { calculate(operation, arguments) }
+  })
+
+  expect report.tests.is_empty()
+  expect report.flakes.map(flake => "{flake}") == ["this varies from run to run:\n  v0 = now()"]
+}
