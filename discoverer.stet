@@ -12,6 +12,8 @@ import ./src/reports
 import ./src/schedules
 import ./src/searches
 
+pub type Positive = searches.Positive
+
 pub type Call<Value: Copy + Owned + Shown> = interfaces.Call<Value>
 pub type Duplicate = interfaces.Duplicate
 pub type Interface<Value: Copy + Owned + Shown> = interfaces.Interface<Value>

@@ -10,13 +10,27 @@ import ./interfaces { Call, Interface }
 //   reasons, so leave the arguments out of a reason.
 pub type Outcome<Value> = returned(Value) | rejected | failed(Text)
 
-// What's wrong with a call. The cases after `check` are checks that every interface has.
-pub type Fault = check(Text) | failed(Text) | panicked | out_of_time | out_of_memory
+// What's wrong with a call. The cases from `failed` on are checks that every interface has.
+pub type Fault =
+  | check(Text)
+  | runaway_check(Text)
+  | failed(Text)
+  | panicked
+  | out_of_time
+  | out_of_memory
+
+internal fn Fault.is_runaway(self) -> Bool {
+  match self {
+    :runaway_check(_) | :out_of_time | :out_of_memory => true
+    :check(_) | :failed(_) | :panicked => false
+  }
+}
 
 pub Fault is Shown {
   fn text(self) -> Text {
     match self {
       :check(name) => "breaks the check \"{name}\""
+      :runaway_check(name) => "makes the check \"{name}\" exceed the interface's limits"
       :failed(reason) => "fails with \"{reason}\""
       :panicked => "panics"
       :out_of_time => "runs out of time (the interface's limits.cpu)"
@@ -60,15 +74,17 @@ internal fn attempt<Value: Copy + Owned + Shown, E: Copy>(
   }
 }
 
-// Checks often call the library, so one that panics or runs away counts as broken.
+// Checks often call the library, so one that panics counts as broken.
 fn broken_checks<Value: Copy + Owned + Shown>(
   interface: Interface<Value>,
   call: Call<Value>,
 ) -> List<Fault> {
   var faults = List<Fault>()
   for check in interface.checks {
-    if contain(interface.limits, () => check.holds(call)) is not :finished(true) {
-      faults.push(:check(check.name))
+    match contain(interface.limits, () => check.holds(call)) {
+      :finished(true) => {}
+      :stopped(fault) if fault.is_runaway() => faults.push(:runaway_check(check.name))
+      :finished(false) | :stopped(_) => faults.push(:check(check.name))
     }
   }
 

@@ -32,7 +32,7 @@ pub Report is Shown {
         if @unsupplied.first_where(entry => entry.operation == name) is some(entry) {
           "{entry}"
         } else {
-          "{name}: {tally.passed} passed, {tally.rejected} rejected, {tally.failed} failed"
+          "{name}: {tally}"
         }
       )
     }

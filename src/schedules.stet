@@ -5,7 +5,27 @@ import random { Rng }
 import ./calls { Attempt }
 
 // How an operation's calls ended. Runs for trimming and for confirming aren't counted.
-pub data Tally { passed: Size = 0, rejected: Size = 0, failed: Size = 0 }
+pub data Tally {
+  passed: Size = 0,
+  rejected: Size = 0,
+  failed: Size = 0,
+
+  // Of those that passed, the ones whose results were over `Options.max_value_size`.
+  oversized: Size = 0,
+
+  // Of those that failed, the ones that count toward `Options.max_runaways`.
+  runaways: Size = 0,
+}
+
+pub Tally is Shown {
+  fn text(self) -> Text {
+    var text = "{@passed} passed"
+    if @oversized > 0 { text += " ({@oversized} over max_value_size)" }
+    text += ", {@rejected} rejected, {@failed} failed"
+    if @runaways > 0 { text += " ({@runaways} toward max_runaways)" }
+    text
+  }
+}
 
 // `idle_turns` counts the turns since the operation last had arguments that it hadn't tried.
 internal data Progress { tally: Tally = Tally {}, idle_turns: Size = 0 }
@@ -15,7 +35,10 @@ internal fn Progress.record<Value>(edit self, attempted: Attempt<Value>) {
   match attempted {
     :passed(_) => @tally.passed += 1
     :rejected => @tally.rejected += 1
-    :faulty(_) => @tally.failed += 1
+    :faulty(faults) => {
+      @tally.failed += 1
+      if faults.any(fault => fault.is_runaway()) { @tally.runaways += 1 }
+    }
   }
 }
 

@@ -2,7 +2,7 @@
 
 import random { Rng }
 
-import ./calls { Fault, Interrupted, Outcome, attempt }
+import ./calls { Fault, Interrupted, Outcome, Product, attempt }
 import ./failures { Failure, reproduce, trim }
 import ./interfaces { Interface }
 import ./pools { Pool }
@@ -12,12 +12,22 @@ import ./reports { Flake, Report, Unsupplied }
 import ./schedules { Progress, Tally, pick }
 import ./shortlists { Shortlist }
 
+pub type Positive = Int where it >= 1
+
 pub data Options {
   // Each turn makes at most one new call. Trimming and confirming make others.
   turns: Size = 10_000,
 
   // A recipe has no more steps than this, unless its arguments have no shorter recipes.
   max_length: Size = 12,
+
+  // A result that prints as more bytes than this is checked, but isn't kept or made into a test.
+  // Operations such as `repeat` would otherwise fill the memory.
+  max_value_size: Size = 16 << 10,
+
+  // An operation gets no more turns once this many of its calls have exceeded the interface's
+  // limits, since each of those may take all the time that it's allowed.
+  max_runaways: Positive = 3,
 
   tests_per_operation: Size = 20,
   random_seed: Int = 0,
@@ -87,19 +97,32 @@ fn Search.take_turn<Value: Copy + Owned + Shown, E: Copy>(
   attempted = attempt(@interface, step.operation.name, arguments, perform)
   @progress[chosen].record(attempted)
   match take attempted {
-    :passed(product) => {
-      @shortlists[chosen].offer(
-        product.text,
-        @pool.length_of(step),
-        () => @pool.test_of(step, product.text),
-      )
-      is_new_kind = not @pool.has(step.operation.result)
-      @pool.offer(step, product)
-      if is_new_kind { @update_ready() }
-    }
+    :passed(product) => @keep(chosen, step, product)
     :rejected => {}
-    :faulty(faults) => for fault in faults { @investigate(step, fault, perform) }
+    :faulty(faults) => {
+      for fault in faults { @investigate(step, fault, perform) }
+      if @is_retired(chosen) { @update_ready() }
+    }
   }
+}
+
+// Offers a call that passed to its operation's shortlist, and to the pool.
+fn Search.keep(edit self, chosen: Size, take step: Step, take product: Product<Value>) {
+  proved require is_supplied(step, @pool.history.steps, @pool.history.steps.size)
+
+  is_new_kind = not @pool.has(step.operation.result)
+  if product.text.size <= @options.max_value_size {
+    length = @pool.length_of(step)
+    @shortlists[chosen].offer(product.text, length, () => @pool.test_of(step, product.text))
+  } else {
+    @progress[chosen].tally.oversized += 1
+
+    // A kind's first value is kept at any size, so that the limit leaves no operation unsupplied.
+    if not is_new_kind { return }
+  }
+
+  @pool.offer(step, product)
+  if is_new_kind { @update_ready() }
 }
 
 fn Search.draw_untried(edit self, chosen: Size) -> Step? {
@@ -158,10 +181,14 @@ fn Search.note_flake(edit self, take operation: Text, take flake: Flake) {
   if not @flakes.has(key) { @flakes[key] = flake }
 }
 
+fn Search.is_retired(self, at: Size) -> Bool {
+  @progress[at].tally.runaways >= @options.max_runaways
+}
+
 fn Search.update_ready(edit self) {
   @ready.clear()
   for at, operation in @operations {
-    if @pool.missing_kinds(operation).is_empty() { @ready.push(at) }
+    if @pool.missing_kinds(operation).is_empty() and not @is_retired(at) { @ready.push(at) }
   }
 }
 

@@ -114,3 +114,16 @@ test "a result that varies is a flake, and is in no test" with Calls = Counter {
   expect report.tests.is_empty()
   expect report.flakes.map(flake => "{flake}") == ["this varies from run to run:\n  v0 = now()"]
 }
+
+test "a large result is in no test, and is only kept if it's the first of its kind" {
+  var interface = Interface<Text>.new()
+  interface.add_operation("word", [], "text")
+  interface.add_operation("double", ["text"], "text")
+  (max_value_size, doublings, tests) = each((16, 3, 3), (15, 2, 2), (0, 1, 0))
+  report = discover(interface, Options { ..brief, max_value_size }, (_, arguments) => {
+    :returned(if arguments is [text] { text + text } else { "word" })
+  })
+
+  expect report.tallies.get("double") == Tally { passed: doublings, oversized: 1 }
+  expect report.tests.size == tests
+}
