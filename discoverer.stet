@@ -12,8 +12,6 @@ import ./src/reports
 import ./src/schedules
 import ./src/searches
 
-pub type Positive = searches.Positive
-
 pub type Call<Value: Copy + Owned + Shown> = interfaces.Call<Value>
 pub type Duplicate = interfaces.Duplicate
 pub type Interface<Value: Copy + Owned + Shown> = interfaces.Interface<Value>
@@ -35,6 +33,7 @@ pub type RegressionTest = regressions.RegressionTest
 
 pub type Flake = reports.Flake
 pub type Options = searches.Options
+pub type Positive = searches.Positive
 pub type Report = reports.Report
 pub type Tally = schedules.Tally
 pub type Unsupplied = reports.Unsupplied

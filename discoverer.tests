@@ -1,0 +1,166 @@
+// Tries the package on generated libraries, which are small enough for a plain model to make every
+// call that's possible.
+
+import json
+import random
+
+type Color = red | green | blue
+type Bit = Int where 0 <= it <= 1
+
+// A spoiled value is one that breaks a check, so it should never be an argument.
+data Token { color: Color, bit: Bit, spoils: List<Text> = [] }
+data Signature { arguments: List<Color>, result: Color } where arguments.size <= 2
+
+// Operations are named by their positions, and the salt decides how each call ends.
+data Library { signatures: [Signature; 5], seeds: List<(Color, Bit)>, salt: u16 }
+  where seeds.size <= 3
+
+fn Library.perform(self, operation: Str, arguments: [Token]) -> Outcome<Token> {
+  at = operation.to_int() else panic("an operation's name is a number")
+  signature = @signatures[at]
+  if arguments.map(token => token.color) != signature.arguments {
+    panic("an argument's kind is wrong")
+  }
+
+  if arguments.any(token => not token.spoils.is_empty()) { panic("a failed call was extended") }
+
+  var call = at
+  for token in arguments { call += 10 * (call + token.bit) }
+  var rng = random.stream(@salt, call)
+  token = Token { color: signature.result, bit: rng.below(2) }
+  match rng.below(10) {
+    0 => :rejected
+    1 => :failed("broken")
+    2 => :returned(Token { ..token, spoils: ["a"] })
+    3 => :returned(Token { ..token, spoils: ["a", "b"] })
+    else => :returned(token)
+  }
+}
+
+fn Library.tokens(self) -> Set<Token> { Set.of(@seeds.map(((color, bit)) => Token { color, bit })) }
+
+fn is_unspoiled(call: Call<Token>, check: Str) -> Bool { not call.result.spoils.has(check) }
+
+fn Library.interface(self) -> Interface<Token> {
+  var interface = Interface<Token>.new()
+  for at, signature in @signatures {
+    interface.add_operation(
+      "{at}",
+      signature.arguments.map(color => color.name),
+      signature.result.name,
+    )
+  }
+
+  for token in @tokens() { interface.add_seeds(token.color.name, [token]) }
+  for check in ["a", "b"] { interface.add_check(check, is_unspoiled(_, check)) }
+  interface
+}
+
+fn Library.explore(self) -> Report {
+  options = Options { turns: 400, max_length: 100, random_seed: @salt }
+  discover(@interface(), (operation, arguments) => @perform(operation, arguments), options)
+}
+
+fn faults_of(outcome: Outcome<Token>) -> List<Fault> {
+  match outcome {
+    :returned(token) => token.spoils.map(check => Fault.check(check))
+    :rejected => []
+    :failed(reason) => [:failed(reason)]
+  }
+}
+
+// The model. It returns every value and every fault that can be reached from the seeds.
+fn Library.reachable(self) -> (Set<Token>, Set<(Text, Fault)>) {
+  var tokens = @tokens(), faults = Set<(Text, Fault)>()
+  loop {
+    known = tokens.size
+    for at, signature in @signatures {
+      for arguments in combinations(signature.arguments, tokens.keys()) {
+        outcome = @perform("{at}", arguments)
+        for fault in faults_of(outcome) { faults.put(("{at}", fault)) }
+        if outcome is :returned(token) and token.spoils.is_empty() { tokens.add(token) }
+      }
+    }
+
+    if tokens.size == known { return (tokens, faults) }
+  }
+}
+
+fn combinations(colors: [Color], tokens: [Token]) -> List<List<Token>> {
+  var lists: List<List<Token>> = [[]]
+  for color in colors {
+    choices = tokens.filter(token => token.color == color)
+    lists = lists.flat_map(start => choices.map(token => start + [token]))
+  }
+
+  lists
+}
+
+// Follows a recipe by hand. Returns its results, and the faults of its last step.
+fn Library.follow(self, recipe: Recipe) -> (List<Text>, List<Fault>) {
+  var tokens = List<Token>(), faults = List<Fault>()
+  for at, step in recipe.steps {
+    expect tokens.size == at
+    outcome = @perform(step.operation.name, step.arguments.map(source => match source {
+      :seed(seed) => @tokens().keys().filter(token => "{token}" == seed.text)[0]
+      :result(earlier) => tokens[earlier]
+    }))
+
+    faults = faults_of(outcome)
+    if outcome is :returned(token) and faults.is_empty() { tokens.push(token) }
+  }
+
+  (tokens.map(token => "{token}"), faults)
+}
+
+test "each fault that can be reached is reported once, with a recipe that shows it" (
+  library: Library,
+) {
+  (_, faults) = library.reachable()
+  failures = library.explore().failures
+  expect failures.size == faults.size
+  expect Set.of(failures.map(failure => (copy failure.operation(), copy failure.fault))) == faults
+  for failure in failures {
+    (results, seen) = library.follow(failure.recipe)
+    expect results == failure.results and seen.has(failure.fault)
+  }
+}
+
+test "the unsupplied operations are those that need a kind that can't be reached" (
+  library: Library,
+) {
+  (tokens, _) = library.reachable()
+  var expected = List<Unsupplied>()
+  for at, signature in library.signatures {
+    var missing = List<Text>()
+    for color in signature.arguments {
+      if tokens.all(token => token.color != color) { missing.push_unique(color.name) }
+    }
+
+    if not missing.is_empty() { expected.push(Unsupplied { operation: "{at}", missing }) }
+  }
+
+  expect library.explore().unsupplied == expected
+}
+
+test "regression tests have the library's results, and pass once they're saved" (library: Library) {
+  report = library.explore()
+  expect report.flakes.is_empty()
+  for saved in json.decode<List<RegressionTest>>(json.encode(report.tests)) {
+    (results, _) = library.follow(saved.recipe)
+    expect results == saved.results
+    verify(
+      library.interface(),
+      (operation, arguments) => library.perform(operation, arguments),
+      saved,
+    )
+    expect verify(library.interface(), (_, _) => :rejected, saved) fails Regression { at: 0, .. }
+  }
+
+  tested = report.tests.map(saved => saved.recipe.steps[saved.results.size - 1].operation.name)
+  for name, tally in report.tallies { expect tested.has(name) == (tally.passed > 0) }
+}
+
+test "a search gives the same report each time" (library: Library) {
+  expect library.explore() == library.explore()
+}
