@@ -1,0 +1,37 @@
+// Runs a long search of a wide interface, to catch work that grows faster than the pool does.
+
+import discoverer { Call, Interface, Options, Outcome }
+
+const operation_count = 1000
+const kind_count = 50
+
+fn perform(operation: Str, arguments: [Int]) -> Outcome<Int> {
+  number = operation.to_int() else panic("an operation's name is a number")
+  :returned((arguments[0] * 31 + arguments[1] * 17 + number) % 1_000_003)
+}
+
+fn is_not_round(call: Call<Int>) -> Bool { call.result % 1000 != 0 }
+
+fn main() -> u8 {
+  // Each kind is made from the one before it, and only the first has seeds.
+  var interface = Interface<Int>.new()
+  for n in 0..operation_count {
+    interface.add_operation(
+      "{n}",
+      ["kind {n % kind_count}", "kind 0"],
+      "kind {(n + 1) % kind_count}",
+    )
+  }
+
+  interface.add_seeds("kind 0", List.filled_by(100, n => n))
+  interface.add_check("not round", is_not_round)
+
+  report = discoverer.discover(interface, perform, Options { turns: 200_000 })
+  for saved in report.tests { discoverer.verify(interface, perform, saved) }
+  Console.print("{report.failures.size} failures and {report.tests.size} tests")
+  is_right = report.tests.size == 20 * operation_count
+    and report.failures.size > 100
+    and report.flakes.is_empty()
+    and report.unsupplied.is_empty()
+  if is_right { 0 } else { 1 }
+}
