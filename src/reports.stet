@@ -17,7 +17,7 @@ pub data Report {
 }
 
 // A recipe that did something else when it was run again, and so is neither a failure nor a test.
-// `fault` is what its last step had the first time, or none if that step passed.
+// `fault` is what its last step had in one of the two runs, or none if it had none in either.
 pub data Flake { recipe: Recipe, fault: Fault? }
 
 // An operation that needs kinds of which there was no seed, and which no call that passed gave.

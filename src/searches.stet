@@ -166,7 +166,8 @@ fn Search.confirm_tests<Value: Copy + Owned + Shown, E: Copy>(
     recipe = candidate.recorded.recipe
     if find_regression(@interface, candidate.recorded, perform) is some(regression) {
       step = recipe.steps[regression.at]
-      @note_flake(step.operation.name, Flake { recipe: recipe.leading_to(step), fault: none })
+      fault = if regression.change is :faulty([first, ..]) { some(copy first) } else { none }
+      @note_flake(step.operation.name, Flake { recipe: recipe.leading_to(step), fault })
     } else {
       tests.push(candidate.recorded)
     }

@@ -66,10 +66,11 @@ Counter is Calls {
   }
 }
 
-test "a fault that doesn't come back is a flake, and not a failure" with Calls = Counter {} {
+test "a fault that only one of two runs has is a flake, and not a failure" with Calls = Counter {} {
   var interface = Interface<Int>.new()
   interface.add_operation("connect", [], "connection")
-  report = discover(interface, brief, (_, _) => if Calls.next() == 1 {
+  failing_call = each(1, 2)
+  report = discover(interface, brief, (_, _) => if Calls.next() == failing_call {
     :failed("cold")
   } else {
     :returned(0)
