@@ -40,6 +40,7 @@ pub fn recipe_of(lines: [Str]) -> Recipe {
 }
 
 fn source_of(word: Str) -> Source {
-  position = word.strip_prefix("v") else return :seed(Seed { kind: "number", text: word })
+  position =
+    word.strip_prefix("v") else return :seed(Frozen.of(Seed { kind: "number", text: word }))
   :result(position.to_int() else panic("a number follows the v"))
 }

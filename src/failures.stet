@@ -113,7 +113,7 @@ fn substitutes(recipe: Recipe, gone: Size, seeds: [Seed]) -> List<Source> {
   kind = recipe.steps[gone].operation.result
   var sources = List<Source>()
   for seed in seeds {
-    if seed.kind == kind { sources.push(:seed(seed)) }
+    if seed.kind == kind { sources.push(:seed(Frozen.of(seed))) }
   }
 
   for at in 0..gone {

@@ -55,7 +55,7 @@ fn Shelf.least_length(self) -> Size { @by_length.keys().min() else panic("no she
 internal fn Pool.new(seeds: [Seed]) -> Pool<Value> {
   var shelves = Map<Kind, Shelf>()
   for seed in seeds {
-    shelves.get_or_insert(seed.kind, Shelf {}).add(:seed(seed), seed.text, 0)
+    shelves.get_or_insert(seed.kind, Shelf {}).add(:seed(Frozen.of(seed)), seed.text, 0)
   }
 
   Pool { history: Recipe.new(), results: [], shelves }

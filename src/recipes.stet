@@ -12,7 +12,8 @@ pub data Operation { name: Text, arguments: List<Kind>, result: Kind }
 pub data Seed { kind: Kind, text: Text }
 
 // Where an argument comes from. A result is named by the position of its step, counting from 0.
-pub type Source = seed(Seed) | result(Size)
+// A seed is shared, since it may be a whole document that thousands of calls name.
+pub type Source = seed(Frozen<Seed>) | result(Size)
 
 pub data Step { operation: Operation, arguments: List<Source> }
 

@@ -1,4 +1,4 @@
-const one = Source.seed(Seed { kind: "number", text: "1" })
+fn one() -> Source { :seed(Frozen.of(Seed { kind: "number", text: "1" })) }
 
 fn sum_of(take left: Source, take right: Source) -> Step {
   operation = Operation { name: "add", arguments: ["number", "number"], result: "number" }
@@ -7,9 +7,9 @@ fn sum_of(take left: Source, take right: Source) -> Step {
 
 fn sums() -> Recipe {
   var recipe = Recipe.new()
-  recipe.push(sum_of(one, one))
-  recipe.push(sum_of(:result(0), one))
-  recipe.push(sum_of(one, :result(0)))
+  recipe.push(sum_of(one(), one()))
+  recipe.push(sum_of(:result(0), one()))
+  recipe.push(sum_of(one(), :result(0)))
   recipe
 }
 
@@ -23,5 +23,5 @@ test "a call's recipe has each step that it needs once, and no other" {
 }
 
 test "a call on seeds needs no other step" {
-  expect "{sums().leading_to(sum_of(one, one))}" == "v0 = add(1, 1)"
+  expect "{sums().leading_to(sum_of(one(), one()))}" == "v0 = add(1, 1)"
 }
