@@ -8,3 +8,13 @@
 5. A regression test never passes once one of its recorded results has changed.
 6. An operation is reported as never supplied exactly when it needs a kind that no seed or successful call gave.
 7. The same library, interface and options give me the same report.
+
+## Other rules
+- "The same check still fails" means the same check at the same operation. All of an operation's panics count as one check, since a package can't read a panic's message.
+- A call that breaks several checks is a failure of each. A check that panics is broken. Seeds aren't checked.
+- A value is new if none of its kind prints the same. A shorter recipe for a known value replaces the longer one.
+- Half of the turns favor operations that have rarely succeeded, and half are shared evenly, so one that never succeeds can't starve the rest.
+- The search tries no recipe twice, so a small interface gets fewer calls than turns.
+- An operation that had arguments isn't unsupplied, even if it was always rejected or never got a turn. Its tally shows that.
+- Two operations or checks with one name are refused, and so are two seeds of one kind that print alike.
+- A saved test names a seed by its kind and text. It fails as outdated if that seed or one of its operations has gone, or the operation's kinds have changed.
