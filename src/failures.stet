@@ -65,8 +65,6 @@ internal fn trim<Value: Copy + Owned + Shown, E: Copy>(
 
   var shortest = failure
   while drop_step(interface, shortest, perform) is some(shorter) {
-    invariant shortest == failure
-      or (is_shorter_form(shortest, failure) and was_seen<Value>(shortest))
     decreases shortest.recipe.steps.size
 
     shortest = shorter

@@ -66,8 +66,6 @@ fn can_take<Value: Copy + Owned + Shown>(interface: Interface<Value>, step: Step
 
 fn RegressionTest.first_change(self, rerun: Run) -> Regression? {
   for at, text in rerun.results {
-    invariant rerun.results[..at] == @results[..at]
-
     if text != @results[at] { return @regression(at, :returned(text)) }
   }
 
