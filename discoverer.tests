@@ -56,8 +56,9 @@ fn Library.interface(self) -> Interface<Token> {
   interface
 }
 
-fn Library.explore(self) -> Report {
-  options = Options { turns: 400, max_length: 100, random_seed: @salt }
+// The default is enough turns to make every call that's possible.
+fn Library.explore(self, turns: Size = 400) -> Report {
+  options = Options { turns, max_length: 100, random_seed: @salt }
   discover(@interface(), (operation, arguments) => @perform(operation, arguments), options)
 }
 
@@ -96,13 +97,17 @@ fn combinations(colors: [Color], tokens: [Token]) -> List<List<Token>> {
   lists
 }
 
+fn Library.token_of(self, seed: Seed) -> Token {
+  @tokens().keys().filter(token => "{token}" == seed.text)[0]
+}
+
 // Follows a recipe by hand. Returns its results, and the faults of its last step.
 fn Library.follow(self, recipe: Recipe) -> (List<Text>, List<Fault>) {
   var tokens = List<Token>(), faults = List<Fault>()
   for at, step in recipe.steps {
     expect tokens.size == at
     outcome = @perform(step.operation.name, step.arguments.map(source => match source {
-      :seed(seed) => @tokens().keys().filter(token => "{token}" == seed.text)[0]
+      :seed(seed) => @token_of(seed)
       :result(earlier) => tokens[earlier]
     }))
 
@@ -111,6 +116,44 @@ fn Library.follow(self, recipe: Recipe) -> (List<Text>, List<Fault>) {
   }
 
   (tokens.map(token => "{token}"), faults)
+}
+
+// Works out how one step ends if some results are given, and not made. It's rejected if a step that
+// it needs doesn't pass.
+fn Library.outcome_of(self, recipe: Recipe, at: Size, given: Map<Size, Token>) -> Outcome<Token> {
+  if given.get(at) is some(token) { return :returned(token) }
+
+  var arguments = List<Token>()
+  for source in recipe.steps[at].arguments {
+    match source {
+      :seed(seed) => arguments.push(@token_of(seed))
+      :result(earlier) => {
+        :returned(token) = @outcome_of(recipe, earlier, given) else return :rejected
+        if not token.spoils.is_empty() { return :rejected }
+        arguments.push(token)
+      }
+    }
+  }
+
+  @perform(recipe.steps[at].operation.name, arguments)
+}
+
+// Whether a failure keeps its fault when a seed or an earlier result stands in for some step.
+fn Library.can_trim(self, failure: Failure) -> Bool {
+  last = failure.recipe.steps.size - 1
+  var at_hand = @tokens()
+  for gone in 0..last {
+    :returned(made) = @outcome_of(failure.recipe, gone, Map()) else panic("an earlier step passes")
+    for token in at_hand {
+      if token.color != made.color { continue }
+      outcome = @outcome_of(failure.recipe, last, Map.of_pairs([(gone, token)]))
+      if faults_of(outcome).has(failure.fault) { return true }
+    }
+
+    at_hand.add(made)
+  }
+
+  false
 }
 
 test "each fault that can be reached is reported once, with a recipe that shows it" (
@@ -123,6 +166,22 @@ test "each fault that can be reached is reported once, with a recipe that shows 
   for failure in failures {
     (results, seen) = library.follow(failure.recipe)
     expect results == failure.results and seen.has(failure.fault)
+  }
+}
+
+// A long search comes upon the shortest recipes by itself, so it's the brief ones that need
+// trimming.
+test "however brief the search, its failures are real, trimmed and shortest first" (
+  library: Library,
+) {
+  for turns in [5, 10, 20, 40] {
+    failures = library.explore(turns).failures
+    expect failures.map(failure => failure.recipe.steps.size).is_sorted()
+    for failure in failures {
+      (results, seen) = library.follow(failure.recipe)
+      expect results == failure.results and seen.has(failure.fault)
+      expect not library.can_trim(failure)
+    }
   }
 }
 

@@ -27,6 +27,11 @@ test "a seed stands in for the steps that led to a result" {
   expect failure.recipe == recipe_of(["add 9 2"])
 }
 
+test "trimming goes on after the first step that it drops" {
+  failure = trimmed([1, 5], "small", ["add 1 1", "add v0 v0", "add 1 5", "add v1 v2"])
+  expect failure.recipe == recipe_of(["add 5 5"])
+}
+
 test "a shorter recipe isn't kept if only another check fails" {
   lines = ["add 2 2", "add v0 9"]
   expect trimmed([2, 9], "small", lines).recipe == recipe_of(["add 2 9"])

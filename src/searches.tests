@@ -15,6 +15,22 @@ test "a fault that takes several calls is found, and reported once" {
     """
 }
 
+test "a failure is trimmed to a recipe that the search was unlikely to draw" {
+  var interface = Interface<Int>.new()
+  interface.add_operation("raise", ["number"], "number")
+  interface.add_operation("store", ["number"], "receipt")
+
+  // Every raised number is too large to store, but only one seed in a thousand is.
+  interface.add_seeds("number", List.filled_by(1000, n => n + 1))
+  options = Options { turns: 30, random_seed: each(0..5) }
+  report = discover(interface, options, (operation, arguments) => match operation {
+    "store" if arguments[0] >= 1000 => :failed("too large")
+    else => :returned(arguments[0] + 1000)
+  })
+
+  expect report.failures.map(failure => "{failure.recipe}") == ["v0 = store(1000)"]
+}
+
 test "each check that a call breaks gets a failure of its own" {
   var interface = arithmetic([5])
   interface.add_check("small", is_below(_, 10))
