@@ -69,6 +69,71 @@ test "a search with nothing to call ends at once" {
   expect discover(arithmetic([]), endless, calculate).unsupplied.size == 3
 }
 
+// Two operations that never run out of new calls to try.
+fn rivals() -> Interface<Int> {
+  var interface = Interface<Int>.new()
+  interface.add_operation("easy", ["number", "number"], "answer")
+  interface.add_operation("hard", ["number", "number"], "answer")
+  interface.add_seeds("number", List.filled_by(1000, n => n))
+  interface
+}
+
+fn Tally.calls(self) -> Int { @passed + @rejected + @failed }
+
+test "a search favors the operation that has rarely succeeded, and doesn't starve the other" {
+  refusal = each(Outcome<Int>.rejected, :failed("no"))
+  options = Options { turns: 2000, random_seed: each(0..3) }
+  report = discover(rivals(), options, (operation, arguments) => {
+    if operation == "easy" or arguments[0] < 5 { :returned(0) } else { refusal }
+  })
+
+  // That's half of the even turns and nearly all of the others. An even search would give it 1000.
+  expect 1400 <= report.tallies["hard"].calls() <= 1560
+  expect report.tallies["easy"].calls() + report.tallies["hard"].calls() == 2000
+}
+
+test "a search doesn't favor an operation that has no calls left to try" {
+  var interface = rivals()
+  interface.add_operation("constant", [], "answer")
+  report = discover(interface, Options { turns: 3000 }, (_, _) => :returned(0))
+
+  // It wastes a third of the turns. As a favorite, it would waste two thirds.
+  expect report.tallies["constant"] == Tally { passed: 1 }
+  expect 1900 <= report.tallies["easy"].calls() + report.tallies["hard"].calls() <= 2100
+}
+
+// With so many numbers, separate draws would hardly ever give a short search the same one twice.
+fn sets() -> Interface<List<Int>> {
+  var interface = Interface<List<Int>>.new()
+  interface.add_operation("empty", [], "set")
+  interface.add_operation("add", ["set", "number"], "set")
+  interface.add_operation("remove", ["set", "number"], "set")
+  interface.add_operation("compare", ["number", "number"], "order")
+  interface.add_seeds("number", List.filled_by(20_000, n => List.filled(1, n)))
+  interface
+}
+
+test "a fault is found that only shows when one value is used twice" {
+  options = Options { turns: 300, max_length: 4, random_seed: each(0..3) }
+  report = discover(sets(), options, (operation, arguments) => match (operation, arguments) {
+    ("add", [set, number]) => :returned(set + number)
+    ("remove", [set, number]) if set.has(number[0]) => :failed("removed a member")
+    ("compare", [left, right]) if left == right => :failed("compared equals")
+    else => :returned([])
+  })
+
+  expect report.failures.size == 2
+  number = report.failures[0].recipe.steps[0].arguments[0]
+  expect "{report.failures[0].recipe}" == "v0 = compare({number}, {number})"
+
+  member = report.failures[1].recipe.steps[1].arguments[1]
+  expect "{report.failures[1].recipe}"
+    == "v0 = empty()\nv1 = add(v0, {member})\nv2 = remove(v1, {member})"
+
+  // Most calls still get arguments that were drawn separately.
+  expect report.tallies["compare"].passed > report.tallies["compare"].failed
+}
+
 port Calls {
   next() -> Int
 }
