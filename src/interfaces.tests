@@ -14,3 +14,7 @@ test "seeds that print alike are refused, unless their kinds differ" {
   interface.add_seeds("index", [1])
   expect interface.seeds.values() == [1, 1]
 }
+
+test "the default limits are those in README.md" {
+  expect Interface<Int>.new().limits == tasks.Limits { cpu: :total(1s), memory: 256 * 1024 * 1024 }
+}
