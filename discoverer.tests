@@ -220,6 +220,53 @@ test "regression tests have the library's results, and pass once they're saved" 
   for name, tally in report.tallies { expect tested.has(name) == (tally.passed > 0) }
 }
 
+// Finds the first step of a test for which this library doesn't give the recorded result.
+fn Library.first_change(self, saved: RegressionTest) -> Regression? {
+  for at, recorded in saved.results {
+    outcome = @outcome_of(saved.recipe, at, Map())
+    change: Change = match outcome {
+      :returned(token) if "{token}" == recorded => continue
+      :returned(token) if token.spoils.is_empty() => :returned("{token}")
+      :returned(_) | :failed(_) => :faulty(faults_of(outcome))
+      :rejected => :rejected
+    }
+
+    return Regression { at, step: saved.recipe.steps[at], recorded, change }
+  }
+
+  none
+}
+
+test "after a change to the library, a test fails at the first step that differs, if any does" (
+  library: Library,
+) {
+  changed = Library { ..library, salt: library.salt +% 1 }
+  interface = changed.interface()
+  for saved in library.explore().tests {
+    expected = changed.first_change(saved)
+    verify(
+      interface,
+      (operation, arguments) => changed.perform(operation, arguments),
+      saved,
+    ) catch Regression(regression) {
+      expect regression == expected
+      continue
+    }
+
+    expect expected is none
+  }
+}
+
+test "a test is outdated on an interface that has none of its operations" (library: Library) {
+  for saved in library.explore(20).tests {
+    expect verify(Interface<Token>.new(), (_, _) => :rejected, saved) fails Regression {
+      at: 0,
+      change: :outdated,
+      ..,
+    }
+  }
+}
+
 test "a search gives the same report each time" (library: Library) {
   expect library.explore() == library.explore()
 }

@@ -31,6 +31,19 @@ test "a test names the first step that changed" {
   expect verdict(interface, :returned(2)) == "{start} breaks the check \"not 2\""
 }
 
+test "a change is noticed at any step of a long test, even if the later results stay the same" {
+  saved = RegressionTest {
+    recipe: recipe_of(["add 1 1", "add v0 1", "add v1 1", "add v2 1", "add v3 1", "add v4 1"]),
+    results: ["2", "3", "4", "5", "6", "7"],
+  }
+
+  at = each(0..6)
+  var results = copy saved.results
+  results[at] = "0"
+  expect find_regression(arithmetic([1]), RegressionTest { ..saved, results }, calculate)
+    == Regression { at, step: saved.recipe.steps[at], recorded: "0", change: :returned("{at + 2}") }
+}
+
 test "a test is outdated once its seed has gone" {
   expect find_regression(arithmetic([1]), recorded(), calculate)
     is some(Regression { at: 0, change: :outdated, .. })
@@ -40,7 +53,13 @@ test "a test is outdated once its operation has gone or has other kinds" {
   var interface = Interface<Int>.new()
   interface.add_seeds("number", [1, 3])
   interface.add_operation("add", ["number", "number"], "number")
-  if each(false, true) { interface.add_operation("halve", ["even number"], "number") }
+  (name, argument, result) = each(
+    ("half", "number", "number"),
+    ("halve", "even number", "number"),
+    ("halve", "number", "fraction"),
+  )
+
+  interface.add_operation(name, [argument], result)
   expect find_regression(interface, recorded(), calculate)
     is some(Regression { at: 1, change: :outdated, .. })
 }
