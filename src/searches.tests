@@ -1,3 +1,5 @@
+import tasks
+
 import ./arithmetic { arithmetic, avoids, calculate, is_below }
 
 const brief = Options { turns: 500 }
@@ -162,6 +164,71 @@ test "a fault that only one of two runs has is a flake, and not a failure" with 
     == ["this sometimes fails with \"cold\":\n  v0 = connect()"]
 }
 
+data Offline {}
+
+test "a search stops at whichever call fails or is canceled" with Calls = Counter {} {
+  var interface = arithmetic([2])
+  interface.add_check("small", is_below(_, 5))
+  options = Options { turns: 30, tests_per_operation: 2 }
+
+  // Count the calls of a whole search, which include those for trimming and confirming.
+  report = discover(interface, options, (operation, arguments) => {
+    _ = Calls.next()
+    calculate(operation, arguments)
+  })
+
+  expect report.failures.any(failure => failure.results.size > 0) and report.tests.size > 0
+  for nth in 1..=Calls.count {
+    Calls.count = 0
+    expect discover(interface, options, (operation, arguments) => {
+      if Calls.next() == nth { fail Offline {} }
+      calculate(operation, arguments)
+    }) fails Offline {}
+
+    expect Calls.count == nth
+    Calls.count = 0
+    expect tasks.limit_waits(1s, () => discover(interface, options, (operation, arguments) => {
+      if Calls.next() == nth { _ = tasks.sleep(1h) }
+      calculate(operation, arguments)
+    })) fails Interrupted {}
+
+    expect Calls.count == nth
+  }
+}
+
+test "no call is made twice, and each is in its operation's tally" with Calls = Counter {} {
+  var interface = Interface<Int>.new()
+  interface.add_operation("divide", ["number", "number"], "quotient")
+  interface.add_seeds("number", [0, 1, 2, 12])
+  interface.add_check("small", is_below(_, 10))
+  interface.add_check("not 12", avoids(_, 12))
+  report = discover(interface, Options { ..brief, tests_per_operation: 0 }, (_, arguments) => {
+    _ = Calls.next()
+    if arguments[1] == 0 { :rejected } else { :returned(arguments[0] / arguments[1]) }
+  })
+
+  // 12 / 1 is one failed call, and it's run again for each of the two checks that it breaks.
+  expect report.tallies["divide"] == Tally { passed: 11, rejected: 4, failed: 1 }
+  expect Calls.count == 4 * 4 + 2
+}
+
+test "the regression tests include a rare result" {
+  report = discover(rivals(), Options { turns: 1000, tests_per_operation: 3 }, (_, arguments) => {
+    :returned(if arguments[0] < 20 { 1 } else { 0 })
+  })
+
+  expect report.tests.map(saved => saved.results[0]) == ["0", "0", "1", "0", "0", "1"]
+}
+
+test "the regression tests have recipes of different lengths" {
+  var interface = Interface<Int>.new()
+  interface.add_operation("add", ["number", "number"], "number")
+  interface.add_seeds("number", List.filled_by(100, n => 1000 * n * n * n + 1))
+  options = Options { ..brief, max_length: 6, tests_per_operation: 6 }
+  tests = discover(interface, options, calculate).tests
+  expect tests.map(saved => saved.results.size).sorted() == [1, 2, 3, 4, 5, 6]
+}
+
 test "the regression tests notice a change to any operation" {
   interface = arithmetic([1, 6])
   tests = discover(interface, brief, calculate).tests
@@ -195,6 +262,18 @@ test "a result that varies is a flake, and is in no test" with Calls = Counter {
 
   expect report.tests.is_empty()
   expect report.flakes.map(flake => "{flake}") == ["this varies from run to run:\n  v0 = now()"]
+}
+
+test "a result that varies is in no test, even after steps that don't" with Calls = Counter {} {
+  var interface = Interface<Int>.new()
+  interface.add_operation("open", [], "clock")
+  interface.add_operation("read", ["clock"], "time")
+  report = discover(interface, brief, (operation, _) => {
+    :returned(if operation == "read" { Calls.next() } else { 0 })
+  })
+
+  expect report.tests.map(saved => "{saved}") == ["v0 = open()  // 0"]
+  expect report.flakes.map(flake => "{flake.recipe}") == ["v0 = open()\nv1 = read(v0)"]
 }
 
 test "a large result is in no test, and is only kept if it's the first of its kind" {
