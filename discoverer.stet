@@ -9,6 +9,7 @@ import ./src/interfaces
 import ./src/recipes
 import ./src/regressions
 import ./src/reports
+import ./src/runs
 import ./src/schedules
 import ./src/searches
 
@@ -56,5 +57,13 @@ pub fn verify<Value: Copy + Owned + Shown, E: Copy>(
   perform: concurrent fn(Str, [Value]) -> Outcome<Value> fails E,
   saved: RegressionTest,
 ) fails E | Interrupted | Regression uses tasks {
+  // It succeeds exactly when its one run of the recipe gives every recorded result.
+  claim succeeds == regressions.was_confirmed<Value>(saved)
+  claim runs.run.calls.size <= 1
+
+  claim if fails Regression(regression) {
+    regressions.is_first_change<Value>(interface, saved, regression)
+  }
+
   if regressions.find_regression(interface, saved, perform) is some(regression) { fail regression }
 }
