@@ -36,6 +36,7 @@ internal fn reproduce<Value: Copy + Owned + Shown, E: Copy>(
   }
 
   claim if succeeds and result is some(failure) { was_seen<Value>(failure) }
+  claim if succeeds and result is none { was_ruled_out<Value>(recipe, fault) }
 
   rerun = run(interface, recipe, perform)
   :faulty(faults) = rerun.ending else return none
@@ -44,12 +45,62 @@ internal fn reproduce<Value: Copy + Owned + Shown, E: Copy>(
 }
 
 // Whether a run of this very recipe gave these results, and then had this fault.
-spec fn was_seen<Value: Copy + Owned + Shown>(failure: Failure) -> Bool {
+pub spec fn was_seen<Value: Copy + Owned + Shown>(failure: Failure) -> Bool {
   any run<Value>(_, recipe) returned rerun {
     recipe == failure.recipe
       and rerun.results == failure.results
       and rerun.ending is :faulty(faults)
       and faults.has(failure.fault)
+  }
+}
+
+// Whether a run of this very recipe didn't have this fault at its last step.
+spec fn was_ruled_out<Value: Copy + Owned + Shown>(recipe: Recipe, fault: Fault) -> Bool {
+  any run<Value>(_, tried) returned rerun {
+    tried == recipe
+      and not (rerun.results.size + 1 == recipe.steps.size
+        and rerun.ending is :faulty(faults)
+        and faults.has(fault))
+  }
+}
+
+// Whether each way to replace one step's result with a seed or an earlier result was tried, and
+// lost the fault.
+pub spec fn was_trimmed<Value: Copy + Owned + Shown>(
+  interface: Interface<Value>,
+  failure: Failure,
+) -> Bool {
+  every gone in 0..failure.recipe.steps.size - 1 { is_needed(interface, failure, gone) }
+}
+
+spec fn is_needed<Value: Copy + Owned + Shown>(
+  interface: Interface<Value>,
+  failure: Failure,
+  gone: Int,
+) -> Bool {
+  every substitute: Source {
+    if can_replace(substitute, failure.recipe, gone, interface.seeds.keys()) {
+      was_tried<Value>(failure, gone, substitute)
+    }
+  }
+}
+
+spec fn can_replace(substitute: Source, recipe: Recipe, gone: Int, seeds: [Seed]) -> Bool {
+  0 <= gone < recipe.steps.size
+    and gives(substitute, recipe.steps[gone].operation.result, recipe.steps, gone)
+    and if substitute is :seed(seed) { seeds.has(seed) }
+}
+
+spec fn was_tried<Value: Copy + Owned + Shown>(
+  failure: Failure,
+  gone: Int,
+  substitute: Source,
+) -> Bool {
+  any Recipe.without(recipe, at, source) returned candidate {
+    recipe == failure.recipe
+      and at == gone
+      and source == substitute
+      and was_ruled_out<Value>(candidate, failure.fault)
   }
 }
 
@@ -62,6 +113,8 @@ internal fn trim<Value: Copy + Owned + Shown, E: Copy>(
   claim if succeeds {
     result == failure or (is_shorter_form(result, failure) and was_seen<Value>(result))
   }
+
+  claim if succeeds { was_trimmed(interface, result) }
 
   var shortest = failure
   while drop_step(interface, shortest, perform) is some(shorter) {
@@ -88,11 +141,23 @@ fn drop_step<Value: Copy + Owned + Shown, E: Copy>(
     is_shorter_form(shorter, failure) and was_seen<Value>(shorter)
   }
 
+  claim if succeeds and result is none { was_trimmed(interface, failure) }
+
   seeds = interface.seeds.keys()
 
   // Late steps come first, since dropping one of those often frees many others.
   for gone in reverse 0..failure.recipe.steps.size - 1 {
-    for substitute in substitutes(failure.recipe, gone, seeds) {
+    invariant every later in gone..failure.recipe.steps.size - 1 {
+      is_needed(interface, failure, later)
+    }
+
+    sources = substitutes(failure.recipe, gone, seeds)
+    for at, substitute in sources {
+      invariant every source in sources[..at] { was_tried<Value>(failure, gone, source) }
+      invariant every later in gone + 1..failure.recipe.steps.size - 1 {
+        is_needed(interface, failure, later)
+      }
+
       candidate = failure.recipe.without(gone, substitute)
       if reproduce(interface, candidate, failure.fault, perform) is some(shorter) { return shorter }
     }
@@ -106,6 +171,10 @@ fn substitutes(recipe: Recipe, gone: Size, seeds: [Seed]) -> List<Source> {
   require gone < recipe.steps.size
   claim every source in result {
     gives(source, recipe.steps[gone].operation.result, recipe.steps, gone)
+  }
+
+  claim every source: Source {
+    if can_replace(source, recipe, gone, seeds) { result.has(source) }
   }
 
   kind = recipe.steps[gone].operation.result
