@@ -47,6 +47,18 @@ pub fn discover<Value: Copy + Owned + Shown, E: Copy>(
   perform: concurrent fn(Str, [Value]) -> Outcome<Value> fails E,
   options: Options = Options {},
 ) -> Report fails E | Interrupted uses tasks {
+  // Every failure was seen in a run from its seeds, and was trimmed as far as it would go.
+  claim if succeeds {
+    every failure in result.failures {
+      failures.was_seen<Value>(failure) and failures.was_trimmed(interface, failure)
+    }
+  }
+
+  // Every test was seen to pass in a run from its seeds.
+  claim if succeeds {
+    every saved in result.tests { regressions.was_confirmed<Value>(saved) }
+  }
+
   searches.discover(interface, options, perform)
 }
 

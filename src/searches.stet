@@ -3,11 +3,11 @@
 import random { Rng }
 
 import ./calls { Fault, Interrupted, Outcome, Product, attempt }
-import ./failures { Failure, reproduce, trim }
+import ./failures { Failure, reproduce, trim, was_seen, was_trimmed }
 import ./interfaces { Interface }
 import ./pools { Pool }
 import ./recipes { Kind, Operation, Recipe, Source, Step, is_supplied }
-import ./regressions { RegressionTest, find_regression }
+import ./regressions { RegressionTest, find_regression, was_confirmed }
 import ./reports { Flake, Report, Unsupplied }
 import ./schedules { Progress, Tally, pick }
 import ./shortlists { Shortlist }
@@ -56,6 +56,14 @@ pub fn discover<Value: Copy + Owned + Shown, E: Copy>(
   options: Options,
   perform: concurrent fn(Str, [Value]) -> Outcome<Value> fails E,
 ) -> Report fails E | Interrupted {
+  claim if succeeds {
+    every failure in result.failures { is_reportable(interface, failure) }
+  }
+
+  claim if succeeds {
+    every saved in result.tests { was_confirmed<Value>(saved) }
+  }
+
   var search = Search<Value> {
     interface,
     options,
@@ -68,12 +76,29 @@ pub fn discover<Value: Copy + Owned + Shown, E: Copy>(
 
   search.update_ready()
   for _ in 0..options.turns {
+    invariant identical(search.interface, interface)
+    invariant every _, failure in search.failures { is_reportable(interface, failure) }
+
     chosen = pick(search.ready, search.progress, edit search.rng) else break
     search.take_turn(chosen, perform)
   }
 
   tests = search.confirm_tests(perform)
   search.report(tests)
+}
+
+spec fn is_reportable<Value: Copy + Owned + Shown>(
+  interface: Interface<Value>,
+  failure: Failure,
+) -> Bool {
+  was_seen<Value>(failure) and was_trimmed(interface, failure)
+}
+
+// Whether each failure is one that was stored before, or was seen and trimmed since.
+spec fn Search.adds_only_reportable(self, before: Map<(Text, Fault), Failure>) -> Bool {
+  every key, failure in @failures {
+    before.get(key) == failure or is_reportable(@interface, failure)
+  }
 }
 
 fn Search.take_turn<Value: Copy + Owned + Shown, E: Copy>(
@@ -88,6 +113,9 @@ fn Search.take_turn<Value: Copy + Owned + Shown, E: Copy>(
       and identical(made, product)
   }
 
+  claim if succeeds { @adds_only_reportable(old @failures) }
+  claim identical(@interface, old @interface)
+
   step = @draw_untried(chosen) else {
     @progress[chosen].idle_turns += 1
     return
@@ -100,7 +128,12 @@ fn Search.take_turn<Value: Copy + Owned + Shown, E: Copy>(
     :passed(product) => @keep(chosen, step, product)
     :rejected => {}
     :faulty(faults) => {
-      for fault in faults { @investigate(step, fault, perform) }
+      for fault in faults {
+        invariant @adds_only_reportable(old @failures)
+
+        @investigate(step, fault, perform)
+      }
+
       if @is_retired(chosen) { @update_ready() }
     }
   }
@@ -142,6 +175,7 @@ fn Search.investigate<Value: Copy + Owned + Shown, E: Copy>(
   perform: concurrent fn(Str, [Value]) -> Outcome<Value> fails E,
 ) fails E | Interrupted {
   proved require is_supplied(step, @pool.history.steps, @pool.history.steps.size)
+  claim if succeeds { @adds_only_reportable(old @failures) }
 
   key = (copy step.operation.name, copy fault)
   if @failures.get(key) is some(known) and known.recipe.steps.size <= @pool.length_of(step) {
@@ -161,8 +195,16 @@ fn Search.confirm_tests<Value: Copy + Owned + Shown, E: Copy>(
   edit self,
   perform: concurrent fn(Str, [Value]) -> Outcome<Value> fails E,
 ) -> List<RegressionTest> fails E | Interrupted {
+  claim if succeeds {
+    every saved in result { was_confirmed<Value>(saved) }
+  }
+
+  claim identical(@failures, old @failures)
+
   var tests = List<RegressionTest>()
   for candidate in take @shortlists.flat_map(shortlist => shortlist.candidates) {
+    invariant every saved in tests { was_confirmed<Value>(saved) }
+
     recipe = candidate.recorded.recipe
     if find_regression(@interface, candidate.recorded, perform) is some(regression) {
       step = recipe.steps[regression.at]
@@ -194,6 +236,12 @@ fn Search.update_ready(edit self) {
 }
 
 fn Search.report(self, take tests: List<RegressionTest>) -> Report {
+  claim every failure in result.failures {
+    any _, stored in @failures { stored == failure }
+  }
+
+  claim result.tests == old tests
+
   var unsupplied = List<Unsupplied>(), tallies = Map<Text, Tally>()
   for at, operation in @operations {
     tallies[operation.name] = @progress[at].tally
