@@ -69,8 +69,20 @@ pub fn Interface.add_check(edit self, name: Str, take holds: fn(Call<Value>) -> 
   @checks.push(Check { name, holds })
 }
 
+// Whether these are the very seeds and earlier results that a step names, in its order.
+pub spec fn Interface.are_named_by(self, arguments: [Value], step: Step, results: [Value]) -> Bool {
+  arguments.size == step.arguments.size and every at, source in step.arguments {
+    match source {
+      :seed(seed) => @seeds.has(seed) and identical(arguments[at], @seeds[seed])
+      :result(earlier) => earlier < results.size and identical(arguments[at], results[earlier])
+    }
+  }
+}
+
 // Looks up a step's arguments among the seeds and the results of the steps before it.
 internal fn Interface.arguments_of(self, step: Step, results: [Value]) -> List<Value> {
+  claim @are_named_by(result, step, results)
+
   step.arguments.map(source => match source {
     :seed(seed) => @seeds.get(seed) else panic("a recipe is only run if its seeds are listed")
     :result(at) => results[at]

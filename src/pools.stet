@@ -73,6 +73,11 @@ internal fn Pool.missing_kinds(self, operation: Operation) -> List<Kind> {
 internal fn Pool.offer(edit self, take step: Step, take product: Product<Value>) {
   proved require is_supplied(step, @history.steps, @history.steps.size)
 
+  // A step is only ever kept beside its own result, and nothing that's kept is changed.
+  claim identical((@history, @results), (old @history, old @results))
+    or (@history.steps == old @history.steps + [old step]
+      and identical(@results, old @results + [old product.value]))
+
   length = @length_of(step)
   edit shelf = @shelves.get_or_insert(step.operation.result, Shelf {})
   if shelf.by_text.get(product.text) is some(known) and known.length <= length { return }

@@ -64,6 +64,14 @@ pub fn discover<Value: Copy + Owned + Shown, E: Copy>(
     every saved in result.tests { was_confirmed<Value>(saved) }
   }
 
+  // The pool is only offered a call that has just passed, so no other is ever extended.
+  claim before Pool<Value>.offer(pool, step, product) {
+    last attempt<Value>(_, operation, arguments) returned :passed(made)
+      and operation == step.operation.name
+      and interface.are_named_by(arguments, step, pool.results)
+      and identical(made, product)
+  }
+
   var search = Search<Value> {
     interface,
     options,
@@ -106,13 +114,6 @@ fn Search.take_turn<Value: Copy + Owned + Shown, E: Copy>(
   chosen: Size,
   perform: concurrent fn(Str, [Value]) -> Outcome<Value> fails E,
 ) fails E | Interrupted {
-  // The pool is only offered a call that has just passed, so no other is ever extended.
-  claim before Pool<Value>.offer(_, step, product) {
-    last attempt<Value>(_, operation) returned :passed(made)
-      and operation == step.operation.name
-      and identical(made, product)
-  }
-
   claim if succeeds { @adds_only_reportable(old @failures) }
   claim identical(@interface, old @interface)
 
