@@ -1,6 +1,6 @@
 // Runs a recipe from its seeds.
 
-import ./calls { Fault, Interrupted, Outcome, attempt }
+import ./calls { Fault, Interrupted, Outcome, Product, attempt }
 import ./interfaces { Interface }
 import ./recipes { Recipe }
 
@@ -20,13 +20,37 @@ internal fn run<Value: Copy + Owned + Shown, E: Copy>(
     every attempt<Value> returned earlier { earlier is :passed(_) }
   }
 
+  // The calls are the recipe's steps, in order, and each gets the values that its step names.
+  claim before attempt<Value>(_, operation, arguments) {
+    recipe.steps.get(attempt.calls.size) is some(step)
+      and operation == step.operation.name
+      and interface.are_named_by(arguments, step, products<Value>().map(product => product.value))
+  }
+
+  // The run says just what those calls did.
+  claim if succeeds {
+    result.results == products<Value>().map(product => product.text)
+  }
+
+  claim if succeeds {
+    match result.ending {
+      :passed => attempt.calls.size == recipe.steps.size
+      :rejected => last attempt<Value> returned :rejected
+      :faulty(faults) => last attempt<Value> returned :faulty(seen) and seen == faults
+    }
+  }
+
   claim if succeeds { result.results.size <= recipe.steps.size }
   claim if succeeds {
     (result.ending is :passed) == (result.results.size == recipe.steps.size)
   }
 
   var values = List<Value>(), results = List<Text>()
-  for step in recipe.steps {
+  for at, step in recipe.steps {
+    invariant attempt.calls.size == at
+    invariant identical(values, products<Value>().map(product => product.value))
+    invariant results == products<Value>().map(product => product.text)
+
     match take attempt(
       interface,
       step.operation.name,
@@ -43,4 +67,13 @@ internal fn run<Value: Copy + Owned + Shown, E: Copy>(
   }
 
   Run { results, ending: :passed }
+}
+
+// What the calls that have passed so far gave, in order.
+spec fn products<Value: Copy + Owned + Shown>() -> [Product<Value>] {
+  attempt<Value>.calls.filter_map(call => if call.result is some(:passed(product)) {
+    product
+  } else {
+    none
+  })
 }
