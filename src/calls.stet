@@ -57,6 +57,15 @@ internal fn attempt<Value: Copy + Owned + Shown, E: Copy>(
   arguments: [Value],
   perform: concurrent fn(Str, [Value]) -> Outcome<Value> fails E,
 ) -> Attempt<Value> fails E | Interrupted {
+  // A call only passes with a value that every check accepts.
+  claim if succeeds and result is :passed(product) {
+    every check in interface.checks {
+      check.holds(Call { operation, arguments, result: product.value })
+    }
+  }
+
+  claim if succeeds and result is :faulty(faults) { not faults.is_empty() }
+
   performed = contain(interface.limits, () => match take perform(operation, arguments) {
     // Printing may run the library's code too, so it's done in here.
     :returned(value) => Attempt<Value>.passed(Product { text: "{value}", value })
@@ -79,8 +88,27 @@ fn broken_checks<Value: Copy + Owned + Shown>(
   interface: Interface<Value>,
   call: Call<Value>,
 ) -> List<Fault> {
+  claim if succeeds and result.is_empty() {
+    every check in interface.checks { check.holds(call) }
+  }
+
+  // Unless a check panics or runs away, the only ones to be blamed are those that said no.
+  claim if succeeds and not contain<Bool> returned :stopped(_) {
+    every fault in result {
+      any check in interface.checks { fault == :check(check.name) and not check.holds(call) }
+    }
+  }
+
   var faults = List<Fault>()
-  for check in interface.checks {
+  for at, check in interface.checks {
+    invariant if faults.is_empty() {
+      every earlier in interface.checks[..at] { earlier.holds(call) }
+    }
+
+    invariant contain<Bool> returned :stopped(_) or every fault in faults {
+      any other in interface.checks { fault == :check(other.name) and not other.holds(call) }
+    }
+
     match contain(interface.limits, () => check.holds(call)) {
       :finished(true) => {}
       :stopped(fault) if fault.is_runaway() => faults.push(:runaway_check(check.name))
