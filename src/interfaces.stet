@@ -21,6 +21,7 @@ pub type Interface<Value: Copy + Owned + Shown> {
   internal readonly checks: List<Check<Value>> = [],
   internal readonly limits: tasks.Limits,
 }
+  claim every name, operation in @operations { operation.name == name }
 
 // Reports and saved tests refer to these by name or by text, so a second one would be ambiguous.
 pub type Duplicate = operation(Text) | seed(Seed) | check(Text)

@@ -53,6 +53,10 @@ fn Shelf.remove(edit self, entry: Entry) {
 fn Shelf.least_length(self) -> Size { @by_length.keys().min() else panic("no shelf is empty") }
 
 internal fn Pool.new(seeds: [Seed]) -> Pool<Value> {
+  claim every kind: Kind {
+    result.has(kind) == any seed in seeds { seed.kind == kind }
+  }
+
   var shelves = Map<Kind, Shelf>()
   for seed in seeds {
     shelves.get_or_insert(seed.kind, Shelf {}).add(:seed(Frozen.of(seed)), seed.text, 0)
@@ -65,6 +69,10 @@ internal fn Pool.has(self, kind: Str) -> Bool { @shelves.has(kind) }
 
 // Lists the kinds that an operation needs and the pool lacks, once each.
 internal fn Pool.missing_kinds(self, operation: Operation) -> List<Kind> {
+  claim every kind: Kind {
+    result.has(kind) == (operation.arguments.has(kind) and not @has(kind))
+  }
+
   Set.of(operation.arguments).into_list().filter(kind => not @has(kind))
 }
 
@@ -77,6 +85,10 @@ internal fn Pool.offer(edit self, take step: Step, take product: Product<Value>)
   claim identical((@history, @results), (old @history, old @results))
     or (@history.steps == old @history.steps + [old step]
       and identical(@results, old @results + [old product.value]))
+
+  claim every kind: Kind {
+    @has(kind) == ((old self).has(kind) or kind == old step.operation.result)
+  }
 
   length = @length_of(step)
   edit shelf = @shelves.get_or_insert(step.operation.result, Shelf {})

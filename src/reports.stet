@@ -2,7 +2,8 @@
 
 import ./calls { Fault }
 import ./failures { Failure }
-import ./recipes { Kind, Recipe }
+import ./interfaces { Interface }
+import ./recipes { Kind, Operation, Recipe }
 import ./regressions { RegressionTest }
 import ./schedules { Tally }
 
@@ -22,6 +23,38 @@ pub data Flake { recipe: Recipe, fault: Fault? }
 
 // An operation that needs kinds of which there was no seed, and which no call that passed gave.
 pub data Unsupplied { operation: Text, missing: List<Kind> }
+
+// Whether the unsupplied operations are exactly those that lack a kind, each with the kinds it
+// lacks.
+pub spec fn Report.lists_unsupplied<Value: Copy + Owned + Shown>(
+  self,
+  interface: Interface<Value>,
+) -> Bool {
+  (every entry in @unsupplied {
+    interface.operations.get(entry.operation) is some(operation)
+      and not entry.missing.is_empty()
+      and every kind: Kind {
+        entry.missing.has(kind)
+          == (operation.arguments.has(kind) and not @had_kind(interface, kind))
+      }
+  })
+    and every name, operation in interface.operations {
+      (every kind in operation.arguments { @had_kind(interface, kind) })
+        or any entry in @unsupplied { entry.operation == name }
+    }
+}
+
+// Whether a kind has a seed, or is the result of an operation whose tally has a call that passed.
+pub spec fn Report.had_kind<Value: Copy + Owned + Shown>(
+  self,
+  interface: Interface<Value>,
+  kind: Kind,
+) -> Bool {
+  (any seed, _ in interface.seeds { seed.kind == kind })
+    or any name, operation in interface.operations {
+      operation.result == kind and @tallies.get(name) is some(tally) and tally.passed > 0
+    }
+}
 
 pub Report is Shown {
   fn text(self) -> Text {

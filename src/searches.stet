@@ -64,6 +64,8 @@ pub fn discover<Value: Copy + Owned + Shown, E: Copy>(
     every saved in result.tests { was_confirmed<Value>(saved) }
   }
 
+  claim if succeeds { result.lists_unsupplied(interface) }
+
   // The pool is only offered a call that has just passed, so no other is ever extended.
   claim before Pool<Value>.offer(pool, step, product) {
     last attempt<Value>(_, operation, arguments) returned :passed(made)
@@ -85,6 +87,7 @@ pub fn discover<Value: Copy + Owned + Shown, E: Copy>(
   search.update_ready()
   for _ in 0..options.turns {
     invariant identical(search.interface, interface)
+    invariant search.tracks_kinds()
     invariant every _, failure in search.failures { is_reportable(interface, failure) }
 
     chosen = pick(search.ready, search.progress, edit search.rng) else break
@@ -109,6 +112,19 @@ spec fn Search.adds_only_reportable(self, before: Map<(Text, Fault), Failure>) -
   }
 }
 
+// Whether the pool has just the kinds of the seeds, and of the operations that have passed.
+spec fn Search.tracks_kinds(self) -> Bool {
+  @operations == @interface.operations.values()
+    and @progress.size == @operations.size
+    and every kind: Kind {
+      @pool.has(kind)
+        == ((any seed, _ in @interface.seeds { seed.kind == kind })
+          or any at, operation in @operations {
+            operation.result == kind and @progress[at].tally.passed > 0
+          })
+    }
+}
+
 fn Search.take_turn<Value: Copy + Owned + Shown, E: Copy>(
   edit self,
   chosen: Size,
@@ -116,6 +132,7 @@ fn Search.take_turn<Value: Copy + Owned + Shown, E: Copy>(
 ) fails E | Interrupted {
   claim if succeeds { @adds_only_reportable(old @failures) }
   claim identical(@interface, old @interface)
+  claim if succeeds and (old self).tracks_kinds() { @tracks_kinds() }
 
   step = @draw_untried(chosen) else {
     @progress[chosen].idle_turns += 1
@@ -144,6 +161,14 @@ fn Search.take_turn<Value: Copy + Owned + Shown, E: Copy>(
 fn Search.keep(edit self, chosen: Size, take step: Step, take product: Product<Value>) {
   proved require is_supplied(step, @pool.history.steps, @pool.history.steps.size)
 
+  claim every kind: Kind {
+    @pool.has(kind) == ((old @pool).has(kind) or kind == old step.operation.result)
+  }
+
+  claim @progress.size == old @progress.size and every at, progress in @progress {
+    progress.tally.passed == (old @progress)[at].tally.passed
+  }
+
   is_new_kind = not @pool.has(step.operation.result)
   if product.text.size <= @options.max_value_size {
     length = @pool.length_of(step)
@@ -160,6 +185,11 @@ fn Search.keep(edit self, chosen: Size, take step: Step, take product: Product<V
 }
 
 fn Search.draw_untried(edit self, chosen: Size) -> Step? {
+  claim if result is some(step) {
+    step.operation == @operations[chosen]
+      and is_supplied(step, @pool.history.steps, @pool.history.steps.size)
+  }
+
   for _ in 0..draws_per_turn {
     step = @pool.draw(@operations[chosen], @options.max_length, edit @rng)
     if @tried.put((chosen, step.arguments)) { return step }
@@ -242,9 +272,27 @@ fn Search.report(self, take tests: List<RegressionTest>) -> Report {
   }
 
   claim result.tests == old tests
+  claim if @tracks_kinds() { result.lists_unsupplied(@interface) }
 
   var unsupplied = List<Unsupplied>(), tallies = Map<Text, Tally>()
   for at, operation in @operations {
+    invariant if @tracks_kinds() {
+      every done in 0..at { tallies.get(@operations[done].name) == @progress[done].tally }
+    }
+
+    invariant every entry in unsupplied {
+      not entry.missing.is_empty() and any other in @operations {
+        other.name == entry.operation and every kind: Kind {
+          entry.missing.has(kind) == (other.arguments.has(kind) and not @pool.has(kind))
+        }
+      }
+    }
+
+    invariant every done in @operations[..at] {
+      (every kind in done.arguments { @pool.has(kind) })
+        or any entry in unsupplied { entry.operation == done.name }
+    }
+
     tallies[operation.name] = @progress[at].tally
     missing = @pool.missing_kinds(operation)
     if not missing.is_empty() {
