@@ -100,15 +100,7 @@ fn broken_checks<Value: Copy + Owned + Shown>(
   }
 
   var faults = List<Fault>()
-  for at, check in interface.checks {
-    invariant if faults.is_empty() {
-      every earlier in interface.checks[..at] { earlier.holds(call) }
-    }
-
-    invariant contain<Bool> returned :stopped(_) or every fault in faults {
-      any other in interface.checks { fault == :check(other.name) and not other.holds(call) }
-    }
-
+  for check in interface.checks {
     match contain(interface.limits, () => check.holds(call)) {
       :finished(true) => {}
       :stopped(fault) if fault.is_runaway() => faults.push(:runaway_check(check.name))

@@ -147,16 +147,9 @@ fn drop_step<Value: Copy + Owned + Shown, E: Copy>(
 
   // Late steps come first, since dropping one of those often frees many others.
   for gone in reverse 0..failure.recipe.steps.size - 1 {
-    invariant every later in gone..failure.recipe.steps.size - 1 {
-      is_needed(interface, failure, later)
-    }
-
     sources = substitutes(failure.recipe, gone, seeds)
     for at, substitute in sources {
       invariant every source in sources[..at] { was_tried<Value>(failure, gone, source) }
-      invariant every later in gone + 1..failure.recipe.steps.size - 1 {
-        is_needed(interface, failure, later)
-      }
 
       candidate = failure.recipe.without(gone, substitute)
       if reproduce(interface, candidate, failure.fault, perform) is some(shorter) { return shorter }

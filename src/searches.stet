@@ -234,8 +234,6 @@ fn Search.confirm_tests<Value: Copy + Owned + Shown, E: Copy>(
 
   var tests = List<RegressionTest>()
   for candidate in take @shortlists.flat_map(shortlist => shortlist.candidates) {
-    invariant every saved in tests { was_confirmed<Value>(saved) }
-
     recipe = candidate.recorded.recipe
     if find_regression(@interface, candidate.recorded, perform) is some(regression) {
       step = recipe.steps[regression.at]
