@@ -1,5 +1,8 @@
 # Notes
 
+## Open question
+Should a call that only passes while a failure is being trimmed count as a successful call? Today it doesn't: it's in no tally, and its result doesn't join the pool. So if the search itself never sees that operation pass, those that need its kind are still reported as never supplied.
+
 ## Rules that must always hold
 1. Every argument in a recipe is a seed or the result of an earlier call, and is of the kind that its operation asks for.
 2. A sequence that was rejected or failed is never extended.

@@ -53,6 +53,24 @@ test "an operation is unsupplied if the only way to its kind never passes" {
   expect report.tallies.get("join") == Tally {}
 }
 
+test "a call that only passes during trimming isn't tallied, and supplies nothing" {
+  var interface = Interface<Int>.new()
+  interface.add_operation("raise", ["number"], "number")
+  interface.add_operation("store", ["number"], "receipt")
+  interface.add_operation("redeem", ["receipt"], "number")
+  interface.add_seeds("number", List.filled_by(1000, n => n + 1))
+  report = discover(interface, Options { turns: 30 }, (operation, arguments) => match operation {
+    "store" if arguments[0] >= 1000 => :failed("too large")
+    "store" if arguments[0] > 1 => :rejected
+    else => :returned(arguments[0] + 1000)
+  })
+
+  // Trimming tried each seed in turn, and so saw store(1) pass.
+  expect report.failures.map(failure => "{failure.recipe}") == ["v0 = store(1000)"]
+  expect report.tallies["store"].passed == 0
+  expect report.unsupplied == [Unsupplied { operation: "redeem", missing: ["receipt"] }]
+}
+
 test "a chain of kinds is followed to its end, even past the limit on length" {
   var interface = Interface<Int>.new()
   interface.add_operation("start", [], "kind 0")
