@@ -1,5 +1,7 @@
 // A small library that the other tests explore.
 
+import json
+
 import ./calls { Outcome }
 import ./interfaces { Call, Interface }
 import ./recipes { Operation, Recipe, Seed, Source, Step }
@@ -25,18 +27,18 @@ pub fn calculate(operation: Str, arguments: [Int]) -> Outcome<Int> {
 pub fn is_below(call: Call<Int>, limit: Int) -> Bool { call.result < limit }
 pub fn avoids(call: Call<Int>, number: Int) -> Bool { call.result != number }
 
-// Builds a recipe from lines such as "add v0 1".
+// Builds a recipe from lines such as "add v0 1". Reading it as JSON checks the recipe's rule.
 pub fn recipe_of(lines: [Str]) -> Recipe {
-  var recipe = Recipe.new()
-  for line in lines {
-    words = line.words().list()
-    arguments = words[1..].map(source_of)
-    kinds = List<Text>.filled(arguments.size, "number")
-    operation = Operation { name: words[0], arguments: kinds, result: "number" }
-    recipe.push(Step { operation, arguments })
+  json.decode<Recipe>("\{\"steps\":{json.encode(lines.map(step_of))}}") catch _ {
+    panic("a test's recipe only names earlier steps")
   }
+}
 
-  recipe
+pub fn step_of(line: Str) -> Step {
+  words = line.words().list()
+  arguments = words[1..].map(source_of)
+  kinds = List<Text>.filled(arguments.size, "number")
+  Step { operation: Operation { name: words[0], arguments: kinds, result: "number" }, arguments }
 }
 
 fn source_of(word: Str) -> Source {
