@@ -83,6 +83,22 @@ test "a chain of kinds is followed to its end, even past the limit on length" {
   expect report.tallies.all((_, tally) => tally == Tally { passed: 1 })
 }
 
+test "a fault within max_length is found when a call's arguments are made from one another" {
+  var interface = Interface<Int>.new()
+  interface.add_operation("config", [], "config")
+  interface.add_operation("connect", ["config"], "connection")
+  interface.add_operation("begin", ["connection"], "transaction")
+  interface.add_operation("table", ["transaction"], "table")
+  interface.add_operation("row", ["table"], "row")
+  interface.add_operation("insert", ["transaction", "table", "row"], "transaction")
+  report = discover(interface, brief, (operation, arguments) => match operation {
+    "insert" => if arguments[0] == 0 { :returned(1) } else { :failed("second row") }
+    else => :returned(0)
+  })
+
+  expect report.failures.map(failure => failure.recipe.steps.size) == [7]
+}
+
 test "a search with nothing to call ends at once" {
   endless = Options { turns: 1 << 50 }
   expect discover(Interface<Int>.new(), endless, calculate).tallies.is_empty()
