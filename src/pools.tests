@@ -50,3 +50,42 @@ test "the limit gives way to an argument that has no shorter recipe" {
   pool.offer(step_of("negate v0"), product(-1))
   expect pool.draw(step_of("add 1 1").operation, 1, edit rng) == step_of("add v0 v0")
 }
+
+type Limit = Int where 0 <= it <= 8
+
+// Builds a pool with no seeds, in which each step adds two earlier results, or starts afresh.
+fn tangled(picks: [(u8, u8)]) -> Pool<Int> {
+  var pool = Pool<Int>.new([])
+  pool.offer(step_of("start"), product(0))
+  for at, (left, right) in picks {
+    line = if left % 4 == 3 { "start" } else { "add v{left % (at + 1)} v{right % (at + 1)}" }
+    pool.offer(step_of(line), product(at + 1))
+  }
+
+  pool
+}
+
+test "every call whose recipe fits is drawn, and a longer one has only the shortest arguments" (
+  picks: [(u8, u8); 5],
+  max_length: Limit,
+) {
+  pool = tangled(picks)
+  var expected = Set<Step>(), allowed = Set<Step>()
+  for left in 0..pool.results.size {
+    for right in 0..pool.results.size {
+      step = step_of("add v{left} v{right}")
+      if pool.history.leading_to(step).steps.size <= max_length { expected.add(step) }
+      if [left, right].all(at => pool.history.steps[at].arguments.is_empty()) { allowed.add(step) }
+    }
+  }
+
+  allowed.add_all(expected)
+  var rng = random.new(1), drawn = Set<Step>(), draws = 0
+  while draws < 200 or (draws < 5000 and not drawn.has_all(expected)) {
+    drawn.add(pool.draw(step_of("add 1 1").operation, max_length, edit rng))
+    draws += 1
+  }
+
+  expect expected.difference(drawn).map(step => "{step}") == []
+  expect drawn.difference(allowed).map(step => "{step}") == []
+}
