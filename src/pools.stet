@@ -52,6 +52,16 @@ fn Shelf.remove(edit self, entry: Entry) {
 
 fn Shelf.least_length(self) -> Size { @by_length.keys().min() else panic("no shelf is empty") }
 
+// Draws a value whose recipe is shorter than `limit`, or else one of the shortest. Its length is
+// drawn first, or the many long recipes would crowd out the seeds.
+fn Shelf.draw(self, limit: Size, edit rng: Rng) -> Entry {
+  claim @has(result.source)
+
+  length = rng.choice(@by_length.keys().filter(other => other < limit)) else @least_length()
+  sources = @by_length.get(length) else panic("the length came from this shelf")
+  Entry { source: sources.key_at(rng.below(sources.size)), length }
+}
+
 internal fn Pool.new(seeds: [Seed]) -> Pool<Value> {
   claim every kind: Kind {
     result.has(kind) == any seed in seeds { seed.kind == kind }
@@ -115,18 +125,26 @@ internal fn Pool.test_of<Value: Owned + Shown>(
 // Counts the steps in a call's recipe, including the call itself.
 internal fn Pool.length_of(self, step: Step) -> Size { @history.needed_by(step.arguments).size + 1 }
 
-// Draws the arguments for an operation whose kinds are all in the pool. The call's recipe is only
-// longer than `max_length` if each argument is one of the shortest of its kind.
+// Draws the arguments for an operation whose kinds are all in the pool. It may be any call whose
+// recipe fits in `max_length`, and is only longer if each argument is one of the shortest of its
+// kind.
 internal fn Pool.draw(self, operation: Operation, max_length: Size, edit rng: Rng) -> Step {
   claim result.operation == operation and is_supplied(result, @history.steps, @history.steps.size)
 
-  lengths = @draw_lengths(operation.arguments, max_length, edit rng)
-  var arguments = List<Source>()
-  for at, kind in operation.arguments {
-    sources = @shelf(kind).by_length.get(lengths[at]) else panic("the length came from this shelf")
-    arguments.push(sources.key_at(rng.below(sources.size)))
+  var entries = List<Entry>()
+  for kind in operation.arguments { entries.push(@shelf(kind).draw(max_length, edit rng)) }
+
+  // The arguments give way one by one, so the last keeps most of the room.
+  var order = List.filled_by(entries.size, at => at)
+  rng.shuffle(edit order)
+  for at in order {
+    shelf = @shelf(operation.arguments[at])
+    while entries[at].length > shelf.least_length() and not @has_room(entries, max_length) {
+      entries[at] = shelf.draw(entries[at].length, edit rng)
+    }
   }
 
+  var arguments = entries.map(entry => entry.source)
   if arguments.size > 1 and rng.chance(sharing_chance) {
     at = rng.below(arguments.size)
     related = @ingredients(arguments[..at] + arguments[at + 1..], operation.arguments[at])
@@ -136,22 +154,9 @@ internal fn Pool.draw(self, operation: Operation, max_length: Size, edit rng: Rn
   Step { operation, arguments }
 }
 
-// A length is drawn before a value, or the many long recipes would crowd out the seeds.
-fn Pool.draw_lengths(self, kinds: [Kind], max_length: Size, edit rng: Rng) -> List<Size> {
-  var lengths = kinds.map(kind => @shelf(kind).least_length())
-  var spare = max(max_length - 1 - lengths.sum(), 0)
-
-  // The arguments that go first get most of what's spare.
-  var order = List.filled_by(kinds.size, at => at)
-  rng.shuffle(edit order)
-  for at in order {
-    fitting = @shelf(kinds[at]).by_length.keys().filter(length => length <= lengths[at] + spare)
-    chosen = fitting[rng.below(fitting.size)]
-    spare -= chosen - lengths[at]
-    lengths[at] = chosen
-  }
-
-  lengths
+// Whether a call on these values fits. Their lengths can't be added up, since they may share steps.
+fn Pool.has_room(self, entries: [Entry], max_length: Size) -> Bool {
+  @history.needed_by(entries.map(entry => entry.source)).size < max_length
 }
 
 // Lists the values of one kind that are among these arguments, or went into making them.
