@@ -198,6 +198,21 @@ test "a fault that only one of two runs has is a flake, and not a failure" with 
     == ["this sometimes fails with \"cold\":\n  v0 = connect()"]
 }
 
+test "a failure isn't traded for a recipe that only failed by chance" with Calls = Counter {} {
+  var interface = Interface<Int>.new()
+  interface.add_operation("add", ["number", "number"], "number")
+  interface.add_operation("send", ["number"], "receipt")
+  interface.add_seeds("number", List.filled_by(10, n => n + 1))
+  options = Options { ..brief, random_seed: each(0..3) }
+  report = discover(interface, options, (operation, arguments) => match operation {
+    "add" => :returned(arguments.sum())
+    else => if arguments[0] > 40 or Calls.next() % 10 == 0 { :failed("lost") } else { :returned(0) }
+  })
+
+  [failure] = report.failures else panic("there's one fault")
+  expect failure.results.last()?.to_int() is some(sent) and sent > 40
+}
+
 data Offline {}
 
 test "a search stops at whichever call fails or is canceled" with Calls = Counter {} {
