@@ -185,6 +185,29 @@ test "however brief the search, its failures are real, trimmed and shortest firs
   }
 }
 
+port Luck {
+  is_bad() -> Bool
+}
+
+shared type Dice { rng: random.Rng = random.new(0) }
+
+Dice is Luck {
+  fn is_bad(edit self) -> Bool { @rng.chance(0.1) }
+}
+
+test "a failure is real even if one call in ten fails by chance" (library: Library)
+    with Luck = Dice {} {
+  options = Options { turns: 100, random_seed: library.salt }
+  report = discover(library.interface(), (operation, arguments) => {
+    if Luck.is_bad() { :failed("broken") } else { library.perform(operation, arguments) }
+  }, options)
+
+  for failure in report.failures {
+    (results, seen) = library.follow(failure.recipe)
+    expect results == failure.results and seen.has(failure.fault)
+  }
+}
+
 test "the unsupplied operations are those that need a kind that can't be reached" (
   library: Library,
 ) {
