@@ -2,7 +2,7 @@ import sim
 import system { FakeLog, FakeStdout }
 
 test "the demo finds both bugs, and the operation that it can't supply" {
-  sim.allow_panics(2)  // One is the search's, and one confirms it.
+  sim.allow_panics(11)  // One is the search's, and ten confirm it.
   var stdout = FakeStdout.new()
   code = with Console = edit stdout, Log = FakeLog.new() { main() }
   expect code == 0

@@ -24,7 +24,14 @@ pub Failure is Shown {
   }
 }
 
-// Runs a recipe, and returns it as a Failure if it gets to its last step and has the fault there.
+// A search may meet a flaky fault thousands of times, so it takes many runs in a row to rule out
+// luck. It only meets a runaway a few times, and each run of one is slow.
+fn runs_to_confirm(fault: Fault) -> Int {
+  if fault.is_runaway() { 2 } else { 10 }
+}
+
+// Runs a recipe several times, and returns it as a Failure if every run gets to its last step and
+// has the fault there.
 internal fn reproduce<Value: Copy + Owned + Shown, E: Copy>(
   interface: Interface<Value>,
   recipe: Recipe,
@@ -38,10 +45,15 @@ internal fn reproduce<Value: Copy + Owned + Shown, E: Copy>(
   claim if succeeds and result is some(failure) { was_seen<Value>(failure) }
   claim if succeeds and result is none { was_ruled_out<Value>(recipe, fault) }
 
-  rerun = run(interface, recipe, perform)
-  :faulty(faults) = rerun.ending else return none
-  if rerun.results.size + 1 != recipe.steps.size or not faults.has(fault) { return none }
-  Failure { recipe, results: rerun.results, fault }
+  var runs_left = runs_to_confirm(fault)
+  loop {
+    rerun = run(interface, recipe, perform)
+    :faulty(faults) = rerun.ending else return none
+    if rerun.results.size + 1 != recipe.steps.size or not faults.has(fault) { return none }
+
+    runs_left -= 1
+    if runs_left <= 0 { return Failure { recipe, results: rerun.results, fault } }
+  }
 }
 
 // Whether a run of this very recipe gave these results, and then had this fault.

@@ -32,7 +32,7 @@ fn hoard(_operation: Str, arguments: [Int]) -> Outcome<Int> {
 
 test "an operation gets no more turns after max_runaways" {
   max_runaways = each(1, 5)
-  sim.allow_panics(max_runaways + 1)  // One more run confirms the first.
+  sim.allow_panics(max_runaways + 2)  // Two more runs confirm the first.
   var interface = Interface<Int>.new(tasks.Limits { memory: 1 << 20 })
   interface.add_operation("hoard", ["number"], "number")
   interface.add_seeds("number", List.filled_by(100, n => n))

@@ -256,9 +256,10 @@ test "no call is made twice, and each is in its operation's tally" with Calls = 
     if arguments[1] == 0 { :rejected } else { :returned(arguments[0] / arguments[1]) }
   })
 
-  // 12 / 1 is one failed call, and it's run again for each of the two checks that it breaks.
+  // 12 / 1 is one failed call, and it's run ten more times for each of the two checks that it
+  // breaks.
   expect report.tallies["divide"] == Tally { passed: 11, rejected: 4, failed: 1 }
-  expect Calls.count == 4 * 4 + 2
+  expect Calls.count == 4 * 4 + 2 * 10
 }
 
 test "the regression tests include a rare result" {
