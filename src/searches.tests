@@ -326,6 +326,21 @@ test "a result that varies is in no test, even after steps that don't" with Call
   expect report.flakes.map(flake => "{flake.recipe}") == ["v0 = open()\nv1 = read(v0)"]
 }
 
+test "a flaky operation is in no test, even one that passed twice" with Calls = Counter {} {
+  var interface = Interface<Int>.new()
+  interface.add_operation("either", ["number", "number"], "number")
+  interface.add_operation("sign", ["number"], "sign")
+  interface.add_seeds("number", [1, 2, 3, 4, 5])
+  report = discover(interface, brief, (operation, arguments) => match operation {
+    "either" => :returned(arguments[Calls.next() % 2])
+    else => :returned(1)
+  })
+
+  expect report.flakes.map(flake => flake.recipe.steps[0].operation.name) == ["either"]
+  expect report.tests.map(saved => "{saved.recipe}").sorted()
+    == List.filled_by(5, at => "v0 = sign({at + 1})")
+}
+
 test "a large result is in no test, and is only kept if it's the first of its kind" {
   var interface = Interface<Text>.new()
   interface.add_operation("word", [], "text")
