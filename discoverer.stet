@@ -59,6 +59,7 @@ pub fn discover<Value: Copy + Owned + Shown, E: Copy>(
     every saved in result.tests { regressions.was_confirmed<Value>(saved) }
   }
 
+  claim if succeeds { reports.avoid_flakes(result.tests, result.flakes) }
   claim if succeeds { result.lists_unsupplied(interface) }
 
   searches.discover(interface, options, perform)

@@ -21,6 +21,18 @@ pub data Report {
 // `fault` is what its last step had in one of the two runs, or none if it had none in either.
 pub data Flake { recipe: Recipe, fault: Fault? }
 
+// Whether no test calls an operation that a flake ends with. A call that's near a limit may land on
+// either side of it, so a flake that ran away doesn't count against its operation.
+pub spec fn avoid_flakes(tests: [RegressionTest], flakes: [Flake]) -> Bool {
+  every flake in flakes {
+    flake.fault is some(:out_of_time | :out_of_memory | :runaway_check(_)) or every saved in tests {
+      every step in saved.recipe.steps {
+        step.operation.name != flake.recipe.steps.last()?.operation.name
+      }
+    }
+  }
+}
+
 // An operation that needs kinds of which there was no seed, and which no call that passed gave.
 pub data Unsupplied { operation: Text, missing: List<Kind> }
 

@@ -8,7 +8,7 @@ import ./interfaces { Interface }
 import ./pools { Pool }
 import ./recipes { Kind, Operation, Recipe, Source, Step, is_supplied }
 import ./regressions { RegressionTest, find_regression, was_confirmed }
-import ./reports { Flake, Report, Unsupplied }
+import ./reports { Flake, Report, Unsupplied, avoid_flakes }
 import ./schedules { Progress, Tally, pick }
 import ./shortlists { Shortlist }
 
@@ -64,6 +64,7 @@ pub fn discover<Value: Copy + Owned + Shown, E: Copy>(
     every saved in result.tests { was_confirmed<Value>(saved) }
   }
 
+  claim if succeeds { avoid_flakes(result.tests, result.flakes) }
   claim if succeeds { result.lists_unsupplied(interface) }
 
   // The pool is only offered a call that has just passed, so no other is ever extended.
