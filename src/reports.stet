@@ -33,6 +33,24 @@ pub spec fn avoid_flakes(tests: [RegressionTest], flakes: [Flake]) -> Bool {
   }
 }
 
+// Leaves out the tests that call a flaky operation, since those may only have passed by luck.
+internal fn without_flaky(
+  take tests: List<RegressionTest>,
+  flakes: [Flake],
+) -> List<RegressionTest> {
+  claim avoid_flakes(result, flakes)
+  claim every saved in result { (old tests).has(saved) }
+
+  var flaky = Set<Text>()
+  for flake in flakes {
+    if flake.fault is some(fault) and fault.is_runaway() { continue }
+    if flake.recipe.steps.last() is some(step) { flaky.add(step.operation.name) }
+  }
+
+  tests.retain(saved => not saved.recipe.steps.any(step => flaky.has(step.operation.name)))
+  tests
+}
+
 // An operation that needs kinds of which there was no seed, and which no call that passed gave.
 pub data Unsupplied { operation: Text, missing: List<Kind> }
 

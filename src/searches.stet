@@ -8,7 +8,7 @@ import ./interfaces { Interface }
 import ./pools { Pool }
 import ./recipes { Kind, Operation, Recipe, Source, Step, is_supplied }
 import ./regressions { RegressionTest, find_regression, was_confirmed }
-import ./reports { Flake, Report, Unsupplied, avoid_flakes }
+import ./reports { Flake, Report, Unsupplied, avoid_flakes, without_flaky }
 import ./schedules { Progress, Tally, pick }
 import ./shortlists { Shortlist }
 
@@ -270,7 +270,8 @@ fn Search.report(self, take tests: List<RegressionTest>) -> Report {
     any _, stored in @failures { stored == failure }
   }
 
-  claim result.tests == old tests
+  claim every saved in result.tests { (old tests).has(saved) }
+  claim avoid_flakes(result.tests, result.flakes)
   claim if @tracks_kinds() { result.lists_unsupplied(@interface) }
 
   var unsupplied = List<Unsupplied>(), tallies = Map<Text, Tally>()
@@ -300,5 +301,6 @@ fn Search.report(self, take tests: List<RegressionTest>) -> Report {
   }
 
   failures = @failures.values().sorted_by(failure => failure.recipe.steps.size)
-  Report { failures, tests, flakes: @flakes.values(), unsupplied, tallies }
+  flakes = @flakes.values()
+  Report { failures, tests: without_flaky(tests, flakes), flakes, unsupplied, tallies }
 }
