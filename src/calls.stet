@@ -39,11 +39,20 @@ pub Fault is Shown {
   }
 }
 
-// The caller's task was canceled, or the program is shutting down.
-pub data Interrupted {}
+// The caller's task was canceled, or the program is shutting down. Or else a call had no room to
+// run, because the search and the rest of the program held most of the process's memory.
+pub data Interrupted { is_out_of_memory: Bool = false }
 
 pub Interrupted is Shown {
-  fn text(self) -> Text { "the calls were interrupted" }
+  fn text(self) -> Text {
+    cause = if @is_out_of_memory {
+      ", because the program as a whole ran out of memory"
+    } else {
+      ""
+    }
+
+    "the calls were interrupted{cause}"
+  }
 }
 
 internal data Product<Value> { value: Value, text: Text }
@@ -121,6 +130,7 @@ fn contain<T: Copy + Owned, E: Copy>(
     return :stopped(match report.reason {
       :panic => :panicked
       :cpu => :out_of_time
+      :memory if report.out_of_shared_memory => fail Interrupted { is_out_of_memory: true }
       :memory => :out_of_memory
       :canceled | :shutdown => fail Interrupted {}
     })

@@ -39,5 +39,5 @@ test "a call that's canceled while it waits isn't blamed on the library" {
   expect tasks.limit_waits(1s, () => attempt(interface, "negate", [1], (_, _) => {
     _ = tasks.sleep(1h)
     :failed("gave up waiting")
-  })) fails Interrupted {}
+  })) fails Interrupted { is_out_of_memory: false }
 }

@@ -239,7 +239,7 @@ test "a search stops at whichever call fails or is canceled" with Calls = Counte
     expect tasks.limit_waits(1s, () => discover(interface, options, (operation, arguments) => {
       if Calls.next() == nth { _ = tasks.sleep(1h) }
       calculate(operation, arguments)
-    })) fails Interrupted {}
+    })) fails Interrupted { is_out_of_memory: false }
 
     expect Calls.count == nth
   }
