@@ -1,6 +1,7 @@
 // The search, which takes turns at calling an operation on values from the pool.
 
 import random { Rng }
+import tasks
 
 import ./calls { Fault, Interrupted, Outcome, Product, attempt }
 import ./failures { Failure, reproduce, trim, was_seen, was_trimmed }
@@ -137,6 +138,9 @@ fn Search.take_turn<Value: Copy + Owned + Shown, E: Copy>(
 
   step = @draw_untried(chosen) else {
     @progress[chosen].idle_turns += 1
+
+    // There's no call to notice a cancel, and there may never be another.
+    if not tasks.yield_now() { fail Interrupted {} }
     return
   }
 
