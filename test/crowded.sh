@@ -1,6 +1,6 @@
 #!/bin/sh
 # When the whole program runs out of memory, the library only gets the blame if it was the cause.
-stet build test/crowded/main.stet --dev -o tmp/crowded || exit 1
+stet build support/crowded.stet --dev -o tmp/crowded || exit 1
 
 status=0
 expect() {

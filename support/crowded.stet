@@ -1,5 +1,5 @@
-// Runs out of memory under the process's limit, in the place that its argument names. The library's
-// values print short and are large, so a search soon fills the memory with them.
+// test/crowded.sh runs this under a limit on the process, and names where the memory should run
+// out. The values print short and are large, so a search soon fills the memory with them.
 
 import discoverer { Call, Interface, Options, Outcome }
 
