@@ -15,6 +15,7 @@ Should a call that only passes while a failure is being trimmed count as a succe
 ## Other rules
 - "The same check still fails" means the same check at the same operation. All of an operation's panics count as one check, since a package can't read a panic's message.
 - A recipe is only a failure if it has its fault in ten runs in a row, or in two if it runs out of time or memory. That goes for a trimmed one too.
+- Only the first flake is reported for each operation and fault.
 - No regression test calls an operation that a flake ends with, even if an earlier step was the cause. A flake that ran out of time or memory doesn't count, since a call near a limit may land on either side of it.
 - A call that breaks several checks is a failure of each. A check that panics is broken. Seeds aren't checked.
 - A value is new if none of its kind prints the same. A shorter recipe for a known value replaces the longer one.

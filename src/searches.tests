@@ -198,6 +198,20 @@ test "a fault that only one of two runs has is a flake, and not a failure" with 
     == ["this sometimes fails with \"cold\":\n  v0 = connect()"]
 }
 
+test "only the first flake is reported for an operation and fault" with Calls = Counter {} {
+  var interface = Interface<Int>.new()
+  interface.add_operation("connect", ["port"], "connection")
+  interface.add_seeds("port", List.filled_by(100, n => n))
+
+  // Each turn's call fails, and the run that should confirm it passes.
+  reports = [1, 50].map(turns => discover(interface, Options { turns }, (_, _) => {
+    if Calls.next() % 2 == 1 { :failed("cold") } else { :returned(0) }
+  }))
+
+  expect reports[1].tallies["connect"].failed == 50
+  expect reports[0].flakes.size == 1 and reports[1].flakes == reports[0].flakes
+}
+
 test "a failure isn't traded for a recipe that only failed by chance" with Calls = Counter {} {
   var interface = Interface<Int>.new()
   interface.add_operation("add", ["number", "number"], "number")
