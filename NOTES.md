@@ -1,7 +1,12 @@
 # Notes
 
-## Open question
-Should a call that only passes while a failure is being trimmed count as a successful call? Today it doesn't: it's in no tally, and its result doesn't join the pool. So if the search itself never sees that operation pass, those that need its kind are still reported as never supplied.
+## Open questions
+1. Should what trimming happens to see count? Today it doesn't. A call that only passes there is in no tally, and its result doesn't join the pool, so its kind can still be reported as lacking. A different fault that only shows there isn't reported, even a panic.
+2. Should an operation's panics be told apart? Today they're one fault, so a second panic is only on standard error until the first is fixed, and trimming can slip from one to the other. Reading a panic's location would need users to trust the package with all of their program's rights.
+3. Should `max_runaways` limit trimming too? Today it doesn't, so each substitute that hangs costs the whole time limit, for every failure. Ten failures behind one operation that hangs on 0 took 19 s, where the hang alone takes 5 s. A limit would leave some recipes longer.
+4. Should a test be confirmed more than once? Today a result that's a coin toss gets into a test half of the time, unless another call shows that its operation is flaky. More runs would make every search slower.
+5. Should a saved test hold a digest of a large value? Today it holds the whole text of each seed and result that it uses, including a first result that's over `max_value_size`. One of 1 MB made 200 tests take 210 MB, and as a seed it slowed that search from 1 s to 15 s. A digest would change the saved format.
+6. Should waiting be limited? Today a call that waits forever holds up the search. If the caller cancels it, there's no report.
 
 ## Rules that must always hold
 1. Every argument in a recipe is a seed or the result of an earlier call, and is of the kind that its operation asks for.
@@ -19,6 +24,7 @@ Should a call that only passes while a failure is being trimmed count as a succe
 - No regression test calls an operation that a flake ends with, even if an earlier step was the cause. A flake that ran out of time or memory doesn't count, since a call near a limit may land on either side of it.
 - A call that breaks several checks is a failure of each. A check that panics is broken. Seeds aren't checked.
 - A value is new if none of its kind prints the same. A shorter recipe for a known value replaces the longer one.
+- The tests are chosen for a mix of results and lengths, so a rare result isn't sure of one, least of all with a `tests_per_operation` of 1 or 2.
 - Half of the turns favor operations that have rarely succeeded, and half are shared evenly, so one that never succeeds can't starve the rest.
 - The search tries no recipe twice, so a small interface gets fewer calls than turns.
 - An operation that had arguments isn't unsupplied, even if it was always rejected or never got a turn. Its tally shows that.
