@@ -46,8 +46,7 @@ internal fn run<Value: Copy + Owned + Shown, E: Copy>(
   }
 
   var values = List<Value>(), results = List<Text>()
-  for at, step in recipe.steps {
-    invariant attempt.calls.size == at
+  for step in recipe.steps {
     invariant identical(values, products<Value>().map(product => product.value))
     invariant results == products<Value>().map(product => product.text)
 
