@@ -3,11 +3,11 @@
 import random { Rng }
 import tasks
 
-import ./calls { Fault, Interrupted, Outcome, Product, attempt }
-import ./failures { Failure, reproduce, trim, was_seen, was_trimmed }
+import ./calls { Interrupted, Outcome, Product, attempt }
+import ./findings { Findings, is_reportable }
 import ./interfaces { Interface }
 import ./pools { Pool }
-import ./recipes { Kind, Operation, Recipe, Source, Step, is_supplied }
+import ./recipes { Kind, Operation, Source, Step, is_supplied }
 import ./regressions { RegressionTest, find_regression, was_confirmed }
 import ./reports { Flake, Report, Unsupplied, avoid_flakes, without_flaky }
 import ./schedules { Progress, Tally, pick }
@@ -48,8 +48,7 @@ type Search<Value: Copy + Owned + Shown> {
   rng: Rng,
   ready: List<Size> = [],
   tried: Set<(Size, List<Source>)> = Set(),
-  failures: Map<(Text, Fault), Failure> = Map(),
-  flakes: Map<(Text, Fault?), Flake> = Map(),
+  findings: Findings = Findings.new(),
 }
 
 pub fn discover<Value: Copy + Owned + Shown, E: Copy>(
@@ -90,7 +89,7 @@ pub fn discover<Value: Copy + Owned + Shown, E: Copy>(
   for _ in 0..options.turns {
     invariant identical(search.interface, interface)
     invariant search.tracks_kinds()
-    invariant every _, failure in search.failures { is_reportable(interface, failure) }
+    invariant every _, failure in search.findings.failures { is_reportable(interface, failure) }
 
     chosen = pick(search.ready, search.progress, edit search.rng) else break
     search.take_turn(chosen, perform)
@@ -98,20 +97,6 @@ pub fn discover<Value: Copy + Owned + Shown, E: Copy>(
 
   tests = search.confirm_tests(perform)
   search.report(tests)
-}
-
-spec fn is_reportable<Value: Copy + Owned + Shown>(
-  interface: Interface<Value>,
-  failure: Failure,
-) -> Bool {
-  was_seen<Value>(failure) and was_trimmed(interface, failure)
-}
-
-// Whether each failure is one that was stored before, or was seen and trimmed since.
-spec fn Search.adds_only_reportable(self, before: Map<(Text, Fault), Failure>) -> Bool {
-  every key, failure in @failures {
-    before.get(key) == failure or is_reportable(@interface, failure)
-  }
 }
 
 // Whether the pool has just the kinds of the seeds, and of the operations that have passed.
@@ -132,7 +117,7 @@ fn Search.take_turn<Value: Copy + Owned + Shown, E: Copy>(
   chosen: Size,
   perform: concurrent fn(Str, [Value]) -> Outcome<Value> fails E,
 ) fails E | Interrupted {
-  claim if succeeds { @adds_only_reportable(old @failures) }
+  claim if succeeds { @findings.adds_only_reportable(@interface, old @findings) }
   claim identical(@interface, old @interface)
   claim if succeeds and (old self).tracks_kinds() { @tracks_kinds() }
 
@@ -152,9 +137,10 @@ fn Search.take_turn<Value: Copy + Owned + Shown, E: Copy>(
     :rejected => {}
     :faulty(faults) => {
       for fault in faults {
-        invariant @adds_only_reportable(old @failures)
+        invariant @findings.adds_only_reportable(@interface, old @findings)
 
-        @investigate(step, fault, perform)
+        if @findings.has_as_short(step.operation.name, fault, @pool.length_of(step)) { continue }
+        @findings.investigate(@interface, @pool.history.leading_to(step), fault, perform)
       }
 
       if @is_retired(chosen) { @update_ready() }
@@ -203,29 +189,6 @@ fn Search.draw_untried(edit self, chosen: Size) -> Step? {
   none
 }
 
-// Confirms and trims a fault's recipe, unless one that's as short is known.
-fn Search.investigate<Value: Copy + Owned + Shown, E: Copy>(
-  edit self,
-  step: Step,
-  fault: Fault,
-  perform: concurrent fn(Str, [Value]) -> Outcome<Value> fails E,
-) fails E | Interrupted {
-  proved require is_supplied(step, @pool.history.steps, @pool.history.steps.size)
-  claim if succeeds { @adds_only_reportable(old @failures) }
-
-  key = (copy step.operation.name, copy fault)
-  if @failures.get(key) is some(known) and known.recipe.steps.size <= @pool.length_of(step) {
-    return
-  }
-
-  recipe = @pool.history.leading_to(step)
-  if reproduce(@interface, recipe, fault, perform) is some(failure) {
-    @failures[key] = trim(@interface, failure, perform)
-  } else {
-    @note_flake(step.operation.name, Flake { recipe, fault })
-  }
-}
-
 // Runs each shortlisted test from its seeds, and returns those that pass.
 fn Search.confirm_tests<Value: Copy + Owned + Shown, E: Copy>(
   edit self,
@@ -235,7 +198,7 @@ fn Search.confirm_tests<Value: Copy + Owned + Shown, E: Copy>(
     every saved in result { was_confirmed<Value>(saved) }
   }
 
-  claim identical(@failures, old @failures)
+  claim identical(@findings.failures, old @findings.failures)
 
   var tests = List<RegressionTest>()
   for candidate in take @shortlists.flat_map(shortlist => shortlist.candidates) {
@@ -243,19 +206,13 @@ fn Search.confirm_tests<Value: Copy + Owned + Shown, E: Copy>(
     if find_regression(@interface, candidate.recorded, perform) is some(regression) {
       step = recipe.steps[regression.at]
       fault = if regression.change is :faulty([first, ..]) { some(copy first) } else { none }
-      @note_flake(step.operation.name, Flake { recipe: recipe.leading_to(step), fault })
+      @findings.note_flake(Flake { recipe: recipe.leading_to(step), fault })
     } else {
       tests.push(candidate.recorded)
     }
   }
 
   tests
-}
-
-// Keeps the first flake for each operation and fault.
-fn Search.note_flake(edit self, take operation: Text, take flake: Flake) {
-  key = (operation, copy flake.fault)
-  if not @flakes.has(key) { @flakes[key] = flake }
 }
 
 fn Search.is_retired(self, at: Size) -> Bool {
@@ -271,7 +228,7 @@ fn Search.update_ready(edit self) {
 
 fn Search.report(self, take tests: List<RegressionTest>) -> Report {
   claim every failure in result.failures {
-    any _, stored in @failures { stored == failure }
+    any _, stored in @findings.failures { stored == failure }
   }
 
   claim every saved in result.tests { (old tests).has(saved) }
@@ -304,7 +261,7 @@ fn Search.report(self, take tests: List<RegressionTest>) -> Report {
     }
   }
 
-  failures = @failures.values().sorted_by(failure => failure.recipe.steps.size)
-  flakes = @flakes.values()
+  failures = @findings.failures.values().sorted_by(failure => failure.recipe.steps.size)
+  flakes = @findings.flakes.values()
   Report { failures, tests: without_flaky(tests, flakes), flakes, unsupplied, tallies }
 }
