@@ -30,30 +30,40 @@ fn runs_to_confirm(fault: Fault) -> Int {
   if fault.is_runaway() { 2 } else { 10 }
 }
 
-// Runs a recipe several times, and returns it as a Failure if every run gets to its last step and
-// has the fault there.
+// `unconfirmed` has each fault that a run had, apart from the failure's own, with the position of
+// its step.
+internal data Trial { failure: Failure?, unconfirmed: Set<(Size, Fault)> }
+
+// Runs a recipe several times. It's a Failure if every run gets to its last step and has the fault
+// there.
 internal fn reproduce<Value: Copy + Owned + Shown, E: Copy>(
   interface: Interface<Value>,
   recipe: Recipe,
   fault: Fault,
   perform: concurrent fn(Str, [Value]) -> Outcome<Value> fails E,
-) -> Failure? fails E | Interrupted {
-  claim if succeeds and result is some(failure) {
+) -> Trial fails E | Interrupted {
+  claim if succeeds and result.failure is some(failure) {
     failure.recipe == recipe and failure.fault == fault
   }
 
-  claim if succeeds and result is some(failure) { was_seen<Value>(failure) }
-  claim if succeeds and result is none { was_ruled_out<Value>(recipe, fault) }
+  claim if succeeds and result.failure is some(failure) { was_seen<Value>(failure) }
+  claim if succeeds and result.failure is none { was_ruled_out<Value>(recipe, fault) }
 
-  var runs_left = runs_to_confirm(fault)
+  var runs_left = runs_to_confirm(fault), unconfirmed = Set<(Size, Fault)>()
   loop {
     rerun = run(interface, recipe, perform)
-    :faulty(faults) = rerun.ending else return none
-    if rerun.results.size + 1 != recipe.steps.size or not faults.has(fault) { return none }
+    :faulty(faults) = rerun.ending else break
+    for met in faults { unconfirmed.put((rerun.results.size, met)) }
+    if rerun.results.size + 1 != recipe.steps.size or not faults.has(fault) { break }
 
     runs_left -= 1
-    if runs_left <= 0 { return Failure { recipe, results: rerun.results, fault } }
+    if runs_left <= 0 {
+      unconfirmed.swap_remove((rerun.results.size, copy fault))
+      return Trial { failure: Failure { recipe, results: rerun.results, fault }, unconfirmed }
+    }
   }
+
+  Trial { failure: none, unconfirmed }
 }
 
 // Whether a run of this very recipe gave these results, and then had this fault.
@@ -117,10 +127,12 @@ spec fn was_tried<Value: Copy + Owned + Shown>(
 }
 
 // Shortens a failure until no step's result can be replaced by a seed or an earlier result.
+// `notice` gets each other fault that's met on the way, with a recipe that ends where it struck.
 internal fn trim<Value: Copy + Owned + Shown, E: Copy>(
   interface: Interface<Value>,
   failure: Failure,
   perform: concurrent fn(Str, [Value]) -> Outcome<Value> fails E,
+  notice: fn(Recipe, Fault) fails E | Interrupted,
 ) -> Failure fails E | Interrupted {
   claim if succeeds {
     result == failure or (is_shorter_form(result, failure) and was_seen<Value>(result))
@@ -129,7 +141,7 @@ internal fn trim<Value: Copy + Owned + Shown, E: Copy>(
   claim if succeeds { was_trimmed(interface, result) }
 
   var shortest = failure
-  while drop_step(interface, shortest, perform) is some(shorter) {
+  while drop_step(interface, shortest, perform, notice) is some(shorter) {
     decreases shortest.recipe.steps.size
 
     shortest = shorter
@@ -148,6 +160,7 @@ fn drop_step<Value: Copy + Owned + Shown, E: Copy>(
   interface: Interface<Value>,
   failure: Failure,
   perform: concurrent fn(Str, [Value]) -> Outcome<Value> fails E,
+  notice: fn(Recipe, Fault) fails E | Interrupted,
 ) -> Failure? fails E | Interrupted {
   claim if succeeds and result is some(shorter) {
     is_shorter_form(shorter, failure) and was_seen<Value>(shorter)
@@ -164,7 +177,12 @@ fn drop_step<Value: Copy + Owned + Shown, E: Copy>(
       invariant every source in sources[..at] { was_tried<Value>(failure, gone, source) }
 
       candidate = failure.recipe.without(gone, substitute)
-      if reproduce(interface, candidate, failure.fault, perform) is some(shorter) { return shorter }
+      trial = reproduce(interface, candidate, failure.fault, perform)
+      for (struck, fault) in trial.unconfirmed {
+        notice(candidate.leading_to(candidate.steps[struck]), fault)
+      }
+
+      if trial.failure is some(shorter) { return shorter }
     }
   }
 

@@ -9,8 +9,8 @@ fn checked(seeds: [Int]) -> Interface<Int> {
 
 fn trimmed(seeds: [Int], check: Str, lines: [Str]) -> Failure {
   interface = checked(seeds)
-  failure = reproduce(interface, recipe_of(lines), :check(check), calculate)
-  trim(interface, failure else panic("the test's recipe fails"), calculate)
+  failure = reproduce(interface, recipe_of(lines), :check(check), calculate).failure
+  trim(interface, failure else panic("the test's recipe fails"), calculate, (_, _) => {})
 }
 
 test "steps that cancel out are dropped together" {
@@ -40,5 +40,5 @@ test "a shorter recipe isn't kept if only another check fails" {
 
 test "a recipe doesn't reproduce a fault by passing, being rejected or failing early" {
   lines = each(["add 1 1", "negate v0"], ["negate 1", "halve v0"], ["add 9 1", "negate v0"])
-  expect reproduce(checked([1, 9]), recipe_of(lines), :check("small"), calculate) is none
+  expect reproduce(checked([1, 9]), recipe_of(lines), :check("small"), calculate).failure is none
 }

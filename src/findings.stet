@@ -6,10 +6,18 @@ import ./interfaces { Interface }
 import ./recipes { Recipe }
 import ./reports { Flake }
 
-// The keys are an operation's name and a fault.
+// A reason with a value in it may differ for each seed, and trimming tries them all.
+const max_added_reasons = 10
+
+// Failures, by their operations' names and their faults.
+internal type Failures = Map<(Text, Fault), Failure>
+
 internal type Findings {
-  internal readonly failures: Map<(Text, Fault), Failure> = Map(),
+  internal readonly failures: Failures = Map(),
   internal readonly flakes: Map<(Text, Fault?), Flake> = Map(),
+
+  // How many `:failed` reasons trimming has added to each operation.
+  added_reasons: Map<Text, Int> = Map(),
 }
 
 internal fn Findings.new() -> Findings { Findings {} }
@@ -33,22 +41,65 @@ internal spec fn Findings.adds_only_reportable<Value: Copy + Owned + Shown>(
 }
 
 // Whether an operation's fault has a recipe of at most this length.
-internal fn Findings.has_as_short(self, operation: Str, fault: Fault, length: Size) -> Bool {
-  @failures.get((copy operation, copy fault)) is some(known) and known.recipe.steps.size <= length
+internal fn has_as_short(failures: Failures, key: (Text, Fault), length: Size) -> Bool {
+  failures.get(key) is some(known) and known.recipe.steps.size <= length
 }
 
-// Confirms and trims a recipe whose last step had this fault.
+// Confirms and trims a recipe whose last step had this fault, and then does the same for the faults
+// that trimming meets. Those are confirmed at once, so that only one recipe for each has to wait.
 internal fn Findings.investigate<Value: Copy + Owned + Shown, E: Copy>(
   edit self,
   interface: Interface<Value>,
-  take recipe: Recipe,
+  recipe: Recipe,
   fault: Fault,
   perform: concurrent fn(Str, [Value]) -> Outcome<Value> fails E,
 ) fails E | Interrupted {
   claim if succeeds { @adds_only_reportable(interface, old self) }
 
-  if reproduce(interface, recipe, fault, perform) is some(failure) {
-    @failures[(copy failure.operation(), copy fault)] = trim(interface, failure, perform)
+  var untrimmed: Failures = Map()
+  @confirm(interface, recipe, fault, edit untrimmed, perform)
+  while not untrimmed.is_empty() {
+    invariant @adds_only_reportable(interface, old self)
+    invariant every _, failure in untrimmed { was_seen<Value>(failure) }
+
+    key = copy untrimmed.key_at(0)
+    trimmed = trim(interface, copy untrimmed[key], perform, (tried, met) => {
+      if @admit(tried, met, untrimmed) { @confirm(interface, tried, met, edit untrimmed, perform) }
+    })
+
+    // Trimming may have met this very fault at an earlier step, in a recipe that's shorter still.
+    length = trimmed.recipe.steps.size
+    untrimmed.retain((other, failure) => other != key or failure.recipe.steps.size < length)
+    @failures[key] = trimmed
+  }
+}
+
+// Decides whether a fault that trimming met is to be confirmed, and counts it if it's a new reason.
+fn Findings.admit(edit self, recipe: Recipe, fault: Fault, untrimmed: Failures) -> Bool {
+  key = (copy recipe.last_operation(), copy fault)
+  length = recipe.steps.size
+  if has_as_short(@failures, key, length) or has_as_short(untrimmed, key, length) { return false }
+
+  is_known = @failures.has(key) or untrimmed.has(key) or @flakes.has((key.0, some(key.1)))
+  if is_known or fault is not :failed(_) { return true }
+
+  edit added = @added_reasons.get_or_insert(key.0, 0)
+  if added >= max_added_reasons { return false }
+  added += 1
+  true
+}
+
+// Adds a recipe to `untrimmed` if it keeps having its fault, and otherwise notes a flake.
+fn Findings.confirm<Value: Copy + Owned + Shown, E: Copy>(
+  edit self,
+  interface: Interface<Value>,
+  recipe: Recipe,
+  fault: Fault,
+  edit untrimmed: Failures,
+  perform: concurrent fn(Str, [Value]) -> Outcome<Value> fails E,
+) fails E | Interrupted {
+  if reproduce(interface, recipe, fault, perform).failure is some(failure) {
+    untrimmed[(copy failure.operation(), copy fault)] = failure
   } else {
     @note_flake(Flake { recipe, fault })
   }
@@ -56,7 +107,6 @@ internal fn Findings.investigate<Value: Copy + Owned + Shown, E: Copy>(
 
 // Keeps the first flake for each operation and fault.
 internal fn Findings.note_flake(edit self, take flake: Flake) {
-  step = flake.recipe.steps.last() else panic("a flake ends with the step that varied")
-  key = (copy step.operation.name, copy flake.fault)
+  key = (copy flake.recipe.last_operation(), copy flake.fault)
   if not @flakes.has(key) { @flakes[key] = flake }
 }

@@ -49,6 +49,8 @@ internal fn Recipe.push(edit self, take step: Step) {
   @steps.push(step)
 }
 
+internal fn Recipe.last_operation(self) -> Str { @steps[@steps.size - 1].operation.name }
+
 // Returns the positions of the steps that it takes to make these arguments, in order.
 internal fn Recipe.needed_by(self, arguments: [Source]) -> List<Size> {
   claim result.size <= @steps.size

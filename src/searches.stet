@@ -4,7 +4,7 @@ import random { Rng }
 import tasks
 
 import ./calls { Interrupted, Outcome, Product, attempt }
-import ./findings { Findings, is_reportable }
+import ./findings { Findings, has_as_short, is_reportable }
 import ./interfaces { Interface }
 import ./pools { Pool }
 import ./recipes { Kind, Operation, Source, Step, is_supplied }
@@ -139,7 +139,8 @@ fn Search.take_turn<Value: Copy + Owned + Shown, E: Copy>(
       for fault in faults {
         invariant @findings.adds_only_reportable(@interface, old @findings)
 
-        if @findings.has_as_short(step.operation.name, fault, @pool.length_of(step)) { continue }
+        key = (copy step.operation.name, copy fault)
+        if has_as_short(@findings.failures, key, @pool.length_of(step)) { continue }
         @findings.investigate(@interface, @pool.history.leading_to(step), fault, perform)
       }
 

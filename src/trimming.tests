@@ -79,6 +79,80 @@ test "trimming adds ten reasons to an operation, and the turns' reasons are all 
   expect 10 <= faults.size - 1 <= 16
 }
 
+test "a failure gives way to a shorter one that its own trimming meets at an earlier step" {
+  var interface = Interface<Int>.new()
+  interface.add_operation("move", ["number", "gear"], "number")
+  interface.add_seeds("number", List.filled_by(1000, n => n))
+  interface.add_seeds("gear", [1, 2])
+  report = discoverer.discover(
+    interface,
+    (_, arguments) => match arguments {
+      [0, 1] => :failed("stalled")
+      [number, 1] => :returned(number + 1000)
+      else => if arguments[0] >= 2000 { :failed("stalled") } else { :rejected }
+    },
+    Options { turns: 30 },
+  )
+
+  expect report.failures.map(failure => "{failure.recipe}") == ["v0 = move(0, 1)"]
+}
+
+// Explores a `raise` whose results are all too large to `store`, so that trimming tries to store
+// each seed, from 0 up. The few turns draw none of the low seeds.
+fn explore_stores(store: concurrent fn(Int) -> Outcome<Int>) -> Report {
+  var interface = Interface<Int>.new()
+  interface.add_operation("raise", ["number"], "number")
+  interface.add_operation("store", ["number"], "receipt")
+  interface.add_seeds("number", List.filled_by(1000, n => n))
+  for n in 1..=checks { interface.add_check("{-n}", avoids(_, -n)) }
+  discoverer.discover(
+    interface,
+    (operation, arguments) => match operation {
+      "raise" => :returned(arguments[0] + 1000)
+      else => if arguments[0] >= 1000 { :failed("too large") } else { store(arguments[0]) }
+    },
+    Options { turns: 12 },
+  )
+}
+
+test "the limit on reasons counts failures and flakes, and no other fault" with Witness = Diary {} {
+  report = explore_stores(n => match n {
+    0..=3 if Witness.is_first_time(n) => :failed("once {n}")
+    4..=20 => :failed("bad {n}")
+    21..=35 => :returned(20 - n)
+    else => :rejected
+  })
+
+  expect report.flakes.map(flake => "{flake}")
+    == List.filled_by(4, n => "this sometimes fails with \"once {n}\":\n  v0 = store({n})")
+  expect report.failures.map(failure => failure.fault)
+    == List.filled_by(6, n => Fault.failed("bad {n + 4}"))
+      + List.filled_by(checks, n => Fault.check("{-1 - n}"))
+      + [Fault.failed("too large")]
+}
+
+test "a known reason is still confirmed once the limit is reached" with Witness = Diary {} {
+  report = explore_stores(n => match n {
+    0..=20 if Witness.is_first_time(n) => :failed("bad {n}")
+    21 => :failed("bad 0")
+    22 => :failed("too large")
+    else => :rejected
+  })
+
+  expect report.flakes.size == 10
+  expect report.failures.map(failure => "{failure.recipe}") == ["v0 = store(22)", "v0 = store(21)"]
+}
+
+test "a fault is kept if it only shows in a later run of a shorter recipe" with Witness = Diary {} {
+  report = explore_stores(n => match n {
+    0 => if Witness.is_first_time(0) { :failed("too large") } else { :failed("worn out") }
+    else => :rejected
+  })
+
+  expect summary(report) == [("store", :failed("worn out"), 1), ("store", :failed("too large"), 2)]
+  expect report.flakes.map(flake => flake.fault) == [some(Fault.failed("too large"))]
+}
+
 // Watches a search from the library's side.
 port Witness {
   is_first_time(call: Int) -> Bool
