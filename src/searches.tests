@@ -355,6 +355,19 @@ test "a flaky operation is in no test, even one that passed twice" with Calls = 
     == List.filled_by(5, at => "v0 = sign({at + 1})")
 }
 
+test "a result that changes on its tenth repeat is a flake" with Calls = Counter {} {
+  var interface = Interface<Int>.new()
+  interface.add_operation("toss", [], "side")
+  interface.add_operation("seven", [], "number")
+  report = discover(interface, Options {}, (operation, _) => match operation {
+    "toss" => :returned(if Calls.next() <= 10 { 0 } else { 1 })
+    else => :returned(7)
+  })
+
+  expect report.flakes.map(flake => "{flake}") == ["this varies from run to run:\n  v0 = toss()"]
+  expect report.tests.map(saved => "{saved}") == ["v0 = seven()  // 7"]
+}
+
 test "a large result is in no test, and is only kept if it's the first of its kind" {
   var interface = Interface<Text>.new()
   interface.add_operation("word", [], "text")
