@@ -243,6 +243,47 @@ test "regression tests have the library's results, and pass once they're saved" 
   for name, tally in report.tallies { expect tested.has(name) == (tally.passed > 0) }
 }
 
+port Meter {
+  count(operation: Str)
+}
+
+shared type CallCounts { counts: Map<Text, Int> = Map() }
+
+CallCounts is Meter {
+  fn count(edit self, operation: Str) { @counts.increment(operation) }
+}
+
+// Returns a search's tests, and how often it called each operation.
+fn Library.metered(self, tests_per_operation: Size) -> (List<RegressionTest>, Map<Text, Int>) {
+  var meter = CallCounts {}
+  options = Options { turns: 100, tests_per_operation, random_seed: @salt }
+  report = with Meter = edit meter {
+    discover(@interface(), (operation, arguments) => {
+      Meter.count(operation)
+      @perform(operation, arguments)
+    }, options)
+  }
+
+  (report.tests, meter.counts)
+}
+
+test "each operation in the tests was repeated ten times, with no more runs than that takes" (
+  library: Library,
+) {
+  // The calls that a search without tests doesn't make are those that confirm the tests.
+  (_, searching) = library.metered(0)
+  (tests, calls) = library.metered(each(1, 3, 20))
+  names = tests.flat_map(saved => saved.recipe.steps.map(step => step.operation.name))
+  var extra_runs = 0
+  for name in Set.of(names) {
+    expect calls[name] - searching[name] >= 10
+    extra_runs += max(10 - names.count(other => other == name), 0)
+  }
+
+  longest = tests.map(saved => saved.results.size).max() else 0
+  expect calls.values().sum() - searching.values().sum() <= names.size + extra_runs * longest
+}
+
 // Finds the first step of a test for which this library doesn't give the recorded result.
 fn Library.first_change(self, saved: RegressionTest) -> Regression? {
   for at, recorded in saved.results {
