@@ -17,6 +17,7 @@
 6. An operation is reported as never supplied exactly when it needs a kind that no seed or successful call gave.
 7. The same library, interface and options give me the same report.
 8. A fault that a turn or trimming meets is in the report, as a failure or a flake of that operation, apart from the limit on reasons.
+9. No test calls an operation that repeated its results fewer than ten times.
 
 ## Other rules
 - "The same check still fails" means the same check at the same operation. All of an operation's panics count as one check, since a package can't read a panic's message.
@@ -24,6 +25,7 @@
 - A reason only counts toward trimming's limit of ten if the operation has no failure or flake with it yet. A reason that's known can still get a shorter recipe, or go from a flake to a failure.
 - A run that only confirms a fault isn't a turn or trimming. If it has some other fault, the report just has a flake for the one that was being confirmed.
 - Only the first flake is reported for each operation and fault.
+- A repeat only counts if its test passed that run. A test is dropped if any of its runs doesn't pass.
 - No regression test calls an operation that a flake ends with, even if an earlier step was the cause. A flake that ran out of time or memory doesn't count, since a call near a limit may land on either side of it.
 - A call that breaks several checks is a failure of each. A check that panics is broken. Seeds aren't checked.
 - A value is new if none of its kind prints the same. A shorter recipe for a known value replaces the longer one.

@@ -37,6 +37,10 @@ pub data Options {
 // Short recipes are drawn often and are soon used up, so one draw is often a call that was tried.
 const draws_per_turn = 8
 
+// An operation's results have to repeat this often before it's in a test. A coin toss does that one
+// time in 1,024.
+const repeats_to_confirm = 10
+
 // `progress`, `shortlists`, `ready` and `tried` know an operation by its position in `operations`.
 type Search<Value: Copy + Owned + Shown> {
   interface: read Interface<Value>,
@@ -190,7 +194,8 @@ fn Search.draw_untried(edit self, chosen: Size) -> Step? {
   none
 }
 
-// Runs each shortlisted test from its seeds, and returns those that pass.
+// Runs each shortlisted test from its seeds, and again while any of its operations lacks repeats.
+// Returns those that passed every time.
 fn Search.confirm_tests<Value: Copy + Owned + Shown, E: Copy>(
   edit self,
   perform: concurrent fn(Str, [Value]) -> Outcome<Value> fails E,
@@ -201,19 +206,38 @@ fn Search.confirm_tests<Value: Copy + Owned + Shown, E: Copy>(
 
   claim identical(@findings.failures, old @findings.failures)
 
-  var tests = List<RegressionTest>()
+  var tests = List<RegressionTest>(), repeats = Map<Text, Int>()
   for candidate in take @shortlists.flat_map(shortlist => shortlist.candidates) {
-    recipe = candidate.recorded.recipe
-    if find_regression(@interface, candidate.recorded, perform) is some(regression) {
-      step = recipe.steps[regression.at]
-      fault = if regression.change is :faulty([first, ..]) { some(copy first) } else { none }
-      @findings.note_flake(Flake { recipe: recipe.leading_to(step), fault })
-    } else {
-      tests.push(candidate.recorded)
-    }
+    if @passes(candidate.recorded, edit repeats, perform) { tests.push(candidate.recorded) }
+  }
+
+  // Going in rounds spreads an operation's repeats over its tests, and so over its arguments.
+  for _ in 1..repeats_to_confirm {
+    if repeats.all((_, count) => count >= repeats_to_confirm) { break }
+    tests.retain(saved => {
+      saved.recipe.steps.all(step => repeats[step.operation.name] >= repeats_to_confirm)
+        or @passes(saved, edit repeats, perform)
+    })
   }
 
   tests
+}
+
+// Runs a test. If it passes, each step is a repeat of its operation. If not, it's noted as a flake.
+fn Search.passes<Value: Copy + Owned + Shown, E: Copy>(
+  edit self,
+  saved: RegressionTest,
+  edit repeats: Map<Text, Int>,
+  perform: concurrent fn(Str, [Value]) -> Outcome<Value> fails E,
+) -> Bool fails E | Interrupted {
+  if find_regression(@interface, saved, perform) is some(regression) {
+    fault = if regression.change is :faulty([first, ..]) { some(copy first) } else { none }
+    @findings.note_flake(Flake { recipe: saved.recipe.leading_to(regression.step), fault })
+    return false
+  }
+
+  for step in saved.recipe.steps { repeats.increment(step.operation.name) }
+  true
 }
 
 fn Search.is_retired(self, at: Size) -> Bool {
