@@ -1,6 +1,6 @@
 // Tries how seeds and results print, in each thing that shows a recipe.
 
-import discoverer { Interface, Regression, RegressionTest, Report }
+import discoverer { Flake, Interface, Regression, RegressionTest, Report }
 import json
 
 test "a failure's listing tells a seed from a result, and keeps each step on its line" {
@@ -74,4 +74,82 @@ test as_seed {
   `a\b `                      => `"a\\b "`
   "a\n\tb"                    => `"a\n\tb"`
   "\r\u{0}\u{1b}\u{7f}\u{85}" => `"\u{d}\u{0}\u{1b}\u{7f}\u{85}"`
+}
+
+table Piece | text: Str {
+  letter_v  | "v"
+  letter_n  | "n"
+  digit     | "0"
+  accent    | "é"
+  space     | " "
+  quote     | "\""
+  backslash | "\\"
+  line_feed | "\n"
+  tab       | "\t"
+  carriage  | "\r"
+  delete    | "\u{7f}"
+  next_line | "\u{85}"
+}
+
+type Pieces = List<Piece> where it.size <= 4
+
+// Reads a seed or a result as a person would. It's none if they couldn't tell what it is.
+fn read_back(printed: Str) -> Text? {
+  if printed.is_empty() or printed != printed.trim() or printed.has_controls() { return none }
+  if printed.strip_prefix("v")?.to_u64() is not none { return none }
+
+  var rest = printed.strip_prefix("\"") else return printed
+  var text = ""
+  while rest != "\"" {
+    if rest.strip_prefix(`\u{`) is some(escape) {
+      (code, after) = escape.cut('}')
+      text.push_char(try Char.of(try u32.of(try code.parse_digits(16))))
+      rest = try after
+    } else if rest.starts_with(`\`) {
+      text += match rest.first_bytes(2) {
+        `\n` => "\n"
+        `\t` => "\t"
+        `\"` => "\""
+        `\\` => "\\"
+        else => return none
+      }
+
+      rest = rest[2..]
+    } else {
+      first = try rest.char_list().first()
+      if first == '"' { return none }
+      text.push_char(first)
+      rest = rest[first.utf8_size()..]
+    }
+  }
+
+  text
+}
+
+test "any seed or result can be read back, and prints alike wherever it's shown" (pieces: Pieces) {
+  text = pieces.map(piece => piece.text).join("")
+  printed = as_seed(text)
+  expect read_back(printed) == text
+
+  saved = explore_echo(text).tests[0]
+  call = "v0 = echo({printed})"
+  expect saved.results == [copy text]
+  expect "{saved}" == "{call}  // {printed}"
+  expect "{Flake { recipe: saved.recipe, fault: none }}" == "this varies from run to run:\n  {call}"
+  expect verdict(echoes(text), saved, "x") == "{call} returned {printed}, and now returns x"
+  expect verdict(echoes(text), RegressionTest { ..saved, results: ["x"] }, text)
+    == "{call} returned x, and now returns {printed}"
+
+  var interface = echoes(text)
+  interface.add_operation("drop", ["echo"], "nothing")
+  report = discoverer.discover(
+    interface,
+    (operation, arguments) => {
+      if operation == "drop" { :failed("bad") } else { :returned(arguments[0]) }
+    },
+    discoverer.Options { turns: 30 },
+  )
+
+  expect "{report.failures[0]}"
+    == "drop fails with \"bad\":\n  {call}  // {printed}\n  v1 = drop(v0)"
 }
