@@ -18,6 +18,7 @@
 7. The same library, interface and options give me the same report.
 8. A fault that a turn or trimming meets is in the report, as a failure or a flake of that operation, apart from the limit on reasons.
 9. No test calls an operation that repeated its results fewer than ten times.
+10. No seed or result splits a step's line, and no seed prints as a result's name.
 
 ## Other rules
 - "The same check still fails" means the same check at the same operation. All of an operation's panics count as one check, since a package can't read a panic's message.
@@ -33,5 +34,6 @@
 - Half of the turns favor operations that have rarely succeeded, and half are shared evenly, so one that never succeeds can't starve the rest.
 - The search tries no recipe twice, so a small interface gets fewer calls than turns.
 - An operation that had arguments isn't unsupplied, even if it was always rejected or never got a turn. Its tally shows that.
+- For quoting, a space and a digit are the ASCII ones, and a control character is one of Unicode's category Cc. So the line separator U+2028 prints bare.
 - Two operations or checks with one name are refused, and so are two seeds of one kind that print alike.
 - A saved test names a seed by its kind and text. It fails as outdated if that seed or one of its operations has gone, or the operation's kinds have changed.

@@ -135,10 +135,54 @@ fn Step.renumbered(self, positions: Map<Size, Size>) -> Step {
   Step { operation: @operation, arguments }
 }
 
+// Shows the text of a seed or a result. It's quoted if it would otherwise be invisible, split its
+// line, or read as something else.
+internal fn legible(text: Str) -> Text {
+  claim not result.has_controls()
+  claim if result.size >= 2 and result[0] == 'v' {
+    any at in 1..result.size { result[at] is not '0'..='9' }
+  }
+
+  needs_quotes = text.is_empty()
+    or text.starts_with(" ")
+    or text.ends_with(" ")
+    or text.starts_with("\"")
+    or text.has_controls()
+    or is_result_name(text)
+  if not needs_quotes { return text }
+
+  var quoted = "\""
+  for char in text.chars {
+    invariant not quoted.has_controls()
+
+    quoted += escaped(char)
+  }
+
+  quoted + "\""
+}
+
+fn is_result_name(text: Str) -> Bool {
+  digits = text.strip_prefix("v") else return false
+  not digits.is_empty() and digits.bytes.all(byte => byte.is_digit())
+}
+
+fn escaped(char: Char) -> Text {
+  claim not result.has_controls()
+
+  match char {
+    '\n' => `\n`
+    '\t' => `\t`
+    '"' => `\"`
+    '\\' => `\\`
+    _ if "{char}".has_controls() => "\\u\{{Int(char).hex(1)}}"
+    else => "{char}"
+  }
+}
+
 pub Source is Shown {
   fn text(self) -> Text {
     match self {
-      :seed(seed) => seed.text
+      :seed(seed) => legible(seed.text)
       :result(at) => "v{at}"
     }
   }
@@ -154,7 +198,7 @@ pub Step is Shown {
 internal fn Recipe.listing(self, results: [Text]) -> Text {
   var lines = List<Text>()
   for at, step in @steps {
-    comment = if results.get(at) is some(text) { "  // {text}" } else { "" }
+    comment = if results.get(at) is some(text) { "  // {legible(text)}" } else { "" }
     lines.push("v{at} = {step}{comment}")
   }
 

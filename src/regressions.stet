@@ -4,7 +4,7 @@ import json { Json }
 
 import ./calls { Fault, Interrupted, Outcome }
 import ./interfaces { Interface }
-import ./recipes { Recipe, Step }
+import ./recipes { Recipe, Step, legible }
 import ./runs { Run, run }
 
 pub data RegressionTest { recipe: Recipe, results: List<Text> }
@@ -26,13 +26,13 @@ pub data Regression { at: Size, step: Step, recorded: Text, change: Change }
 pub Regression is Shown {
   fn text(self) -> Text {
     now = match @change {
-      :returned(text) => "returns {text}"
+      :returned(text) => "returns {legible(text)}"
       :rejected => "is rejected"
       :faulty(faults) => faults.map(fault => "{fault}").join(" and ")
       :outdated => "needs an operation or a seed that the interface lacks"
     }
 
-    "v{@at} = {@step} returned {@recorded}, and now {now}"
+    "v{@at} = {@step} returned {legible(@recorded)}, and now {now}"
   }
 }
 
