@@ -1,20 +1,12 @@
 # Notes
 
-## Open questions
-1. Should what trimming happens to see count? Today it doesn't. A call that only passes there is in no tally, and its result doesn't join the pool, so its kind can still be reported as lacking. A different fault that only shows there isn't reported, even a panic.
-2. Should an operation's panics be told apart? Today they're one fault, so a second panic is only on standard error until the first is fixed, and trimming can slip from one to the other. Reading a panic's location would need users to trust the package with all of their program's rights.
-3. Should `max_runaways` limit trimming too? Today it doesn't, so each substitute that hangs costs the whole time limit, for every failure. Ten failures behind one operation that hangs on 0 took 19 s, where the hang alone takes 5 s. A limit would leave some recipes longer.
-4. Should a test be confirmed more than once? Today a result that's a coin toss gets into a test half of the time, unless another call shows that its operation is flaky. More runs would make every search slower.
-5. Should a saved test hold a digest of a large value? Today it holds the whole text of each seed and result that it uses, including a first result that's over `max_value_size`. One of 1 MB made 200 tests take 210 MB, and as a seed it slowed that search from 1 s to 15 s. A digest would change the saved format.
-6. Should waiting be limited? Today a call that waits forever holds up the search. If the caller cancels it, there's no report.
-
 ## Rules that must always hold
 1. Every argument in a recipe is a seed or the result of an earlier call, and is of the kind that its operation asks for.
 2. A sequence that was rejected or failed is never extended.
 3. A trimmed recipe still fails the same check, at the same operation, and is never longer than it was.
 4. I'm never sent after a bug that isn't there: a failing recipe fails when I run it again, and a regression test passes until the library changes.
 5. A regression test never passes once one of its recorded results has changed.
-6. An operation is reported as never supplied exactly when it needs a kind that no seed or successful call gave.
+6. An operation is reported as never supplied exactly when it needs a kind that no seed or successful call gave. A call that only passes during trimming is in no tally, and supplies no kind.
 7. The same library, interface and options give me the same report.
 8. A fault that a turn or trimming meets is in the report, as a failure or a flake of that operation, apart from the limit on reasons.
 9. No test calls an operation that repeated its results fewer than ten times.
