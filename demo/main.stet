@@ -13,7 +13,7 @@ pub Value is Shown {
     match self {
       :number(number) => "{number}"
       :flag(flag) => "{flag}"
-      :text(text) => json.quote(text)
+      :text(text) => text
       :span(span) => "{span}"
       :set(set) => "{set}"
     }
