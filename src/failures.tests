@@ -38,6 +38,21 @@ test "a shorter recipe isn't kept if only another check fails" {
   expect trimmed([2, 9], "lucky", lines).recipe == recipe_of(lines)
 }
 
+test "trimming passes on each other fault that it meets, and not the failure's own" {
+  interface = checked([2, 9])
+  recipe = recipe_of(["add 2 2", "add v0 9"])
+  failure = reproduce(interface, recipe, :check("lucky"), calculate).failure else panic("it's 13")
+  var met = List<Text>()
+  _ = trim(interface, failure, calculate, (tried, fault) => met.push("{tried} {fault}"))
+  expect met
+    == [`v0 = add(2, 9) breaks the check "small"`, `v0 = add(9, 9) breaks the check "small"`]
+
+  met.clear()
+  other = reproduce(interface, recipe, :check("small"), calculate).failure else panic("it's 13")
+  shorter = trim(interface, other, calculate, (tried, fault) => met.push("{tried} {fault}"))
+  expect shorter.recipe == recipe_of(["add 2 9"]) and met.is_empty()
+}
+
 test "a recipe doesn't reproduce a fault by passing, being rejected or failing early" {
   lines = each(["add 1 1", "negate v0"], ["negate 1", "halve v0"], ["add 9 1", "negate v0"])
   expect reproduce(checked([1, 9]), recipe_of(lines), :check("small"), calculate).failure is none

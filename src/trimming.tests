@@ -84,17 +84,22 @@ test "a failure gives way to a shorter one that its own trimming meets at an ear
   interface.add_operation("move", ["number", "gear"], "number")
   interface.add_seeds("number", List.filled_by(1000, n => n))
   interface.add_seeds("gear", [1, 2])
+
+  // Trimming starts at the last step, so these reasons can use up the limit first.
+  other_reasons = each(0, 20)
   report = discoverer.discover(
     interface,
     (_, arguments) => match arguments {
       [0, 1] => :failed("stalled")
+      [number, 2] if number < other_reasons => :failed("slow {number}")
       [number, 1] => :returned(number + 1000)
       else => if arguments[0] >= 2000 { :failed("stalled") } else { :rejected }
     },
     Options { turns: 30 },
   )
 
-  expect report.failures.map(failure => "{failure.recipe}") == ["v0 = move(0, 1)"]
+  expect "{report.failures[0].recipe}" == "v0 = move(0, 1)"
+  expect report.failures.size == 1 + min(other_reasons, 10)
 }
 
 // Explores a `raise` whose results are all too large to `store`, so that trimming tries to store
