@@ -1,5 +1,9 @@
 # Notes
 
+## Open questions
+- Should a failure be outdated once the check that it broke is no longer listed? Only operations and seeds make an entry outdated, so today it's called fixed.
+- Should a recheck be clean if a failure is still failing, but has a second fault too, or an earlier step that differs? "Still failing" is the first verdict that fits, so today it is. Its faults and blamed operations show the rest.
+
 ## Rules that must always hold
 1. Every argument in a recipe is a seed or the result of an earlier call, and is of the kind that its operation asks for.
 2. A sequence that was rejected or failed is never extended.
@@ -11,6 +15,9 @@
 8. A fault that a turn or trimming meets is in the report, as a failure or a flake of that operation, apart from the limit on reasons.
 9. No test calls an operation that repeated its results fewer than ten times.
 10. No seed or result splits a step's line, and no seed prints as a result's name.
+11. Accepting never records a fault as right, or a step that differs in an operation that I didn't name.
+12. A failure is only called fixed if the very call that failed was made again, with arguments that print the same, and had no fault.
+13. An entry that accepting renewed passes until the library changes again.
 
 ## Other rules
 - "The same check still fails" means the same check at the same operation. All of an operation's panics count as one check, since a package can't read a panic's message.
@@ -29,3 +36,9 @@
 - For quoting, a space and a digit are the ASCII ones, and a control character is one of Unicode's category Cc. So the line separator U+2028 prints bare.
 - Two operations or checks with one name are refused, and so are two seeds of one kind that print alike.
 - A saved test names a seed by its kind and text. It fails as outdated if that seed or one of its operations has gone, or the operation's kinds have changed.
+- A suite's entry is malformed if an argument isn't a seed or an earlier result of the right kind, if it has the wrong number of results, or if a part is missing or unknown in kind. A test of no steps isn't, just as it isn't for `verify`, and always passes.
+- An entry's repeats stop at the first run that disagrees. A flaky entry has the blame and the faults of both that run and its first, and the new results of its first.
+- A check that runs out of time or memory counts as its run doing so, which then has to repeat only once.
+- The faults that a recheck groups by are those that it saw. So a fixed failure has none, and two failures of one call that breaks two checks are in one group.
+- Groups are printed in the order of their first entries. Blamed operations and faults are sorted, so their order never splits a group. An entry's length is that of its saved recipe.
+- A test that accepting ends at a rejection keeps every step before it, even one that the rejected call doesn't use.
