@@ -12,6 +12,7 @@ import ./src/reports
 import ./src/runs
 import ./src/schedules
 import ./src/searches
+import ./src/suites
 
 pub type Call<Value: Copy + Owned + Shown> = interfaces.Call<Value>
 pub type Duplicate = interfaces.Duplicate
@@ -38,6 +39,9 @@ pub type Positive = searches.Positive
 pub type Report = reports.Report
 pub type Tally = schedules.Tally
 pub type Unsupplied = reports.Unsupplied
+
+pub type Entry = suites.Entry
+pub type Suite = suites.Suite
 
 // Explores an interface. `perform` gets an operation's name and arguments, and makes that call. Its
 // outcome should depend on those alone. If it panics or runs away, that's reported as a fault, but

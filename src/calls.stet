@@ -1,5 +1,6 @@
 // Makes one call, and judges it. This is the only module that runs the library or its checks.
 
+import json { Json }
 import tasks
 
 import ./interfaces { Call, Interface }
@@ -18,6 +19,8 @@ pub type Fault =
   | panicked
   | out_of_time
   | out_of_memory
+
+pub Fault is Json
 
 internal fn Fault.is_runaway(self) -> Bool {
   match self {

@@ -1,5 +1,7 @@
 // Failing recipes, and how they're trimmed.
 
+import json { Json }
+
 import ./calls { Fault, Interrupted, Outcome }
 import ./interfaces { Interface }
 import ./recipes { Recipe, Seed, Source, gives }
@@ -10,9 +12,10 @@ pub type Failure {
   pub readonly recipe: Recipe,
   pub readonly results: List<Text>,
   pub readonly fault: Fault,
-} where results.size + 1 == recipe.steps.size
+} where results.size + 1 == recipe.steps.size, "needs one result for each step but the last"
 
 Failure is Equal
+pub Failure is Json
 
 // Returns the name of the operation that's at fault.
 pub fn Failure.operation(self) -> Str { @recipe.steps[@results.size].operation.name }

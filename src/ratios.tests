@@ -1,0 +1,37 @@
+// A small library with one bug, whose suite the other tests recheck after they change it.
+
+import discoverer { Entry, Interface, Outcome, Report, Suite }
+import json
+import sim
+
+pub const all_operations: List<Text> = ["double", "square", "next", "join", "invert"]
+
+pub fn describe(without: [Str] = []) -> Interface<Int> {
+  var interface = Interface<Int>.new()
+  interface.add_seeds("number", [2])
+  if not without.has("double") { interface.add_operation("double", ["number"], "even") }
+  if not without.has("square") { interface.add_operation("square", ["number"], "area") }
+  if not without.has("next") { interface.add_operation("next", ["even"], "odd") }
+  interface.add_operation("join", ["even", "area"], "total")
+  interface.add_operation("invert", ["odd"], "ratio")
+  interface
+}
+
+pub fn original(operation: Str, arguments: [Int]) -> Outcome<Int> {
+  :returned(match (operation, arguments) {
+    ("double", [number]) => 2 * number
+    ("square", [number]) => number * number
+    ("next", [even]) => even + 1
+    ("join", [even, area]) => even + area
+    ("invert", [odd]) => 100 / (odd - 5)
+    else => return :failed("no such call")
+  })
+}
+
+// The search meets the panic once, and confirms it ten times. `later_panics` are the test's own.
+pub fn search(later_panics: Size = 0) -> Report {
+  sim.allow_panics(11 + later_panics)
+  discoverer.discover(describe(), original, discoverer.Options { turns: 100 })
+}
+
+pub fn read_back(suite: Suite) -> Suite { json.decode<Suite>(json.encode(suite)) }
