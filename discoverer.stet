@@ -6,6 +6,7 @@ pub module
 import ./src/calls
 import ./src/failures
 import ./src/interfaces
+import ./src/rechecks
 import ./src/recipes
 import ./src/regressions
 import ./src/reports
@@ -13,6 +14,7 @@ import ./src/runs
 import ./src/schedules
 import ./src/searches
 import ./src/suites
+import ./src/verdicts
 
 pub type Call<Value: Copy + Owned + Shown> = interfaces.Call<Value>
 pub type Duplicate = interfaces.Duplicate
@@ -42,6 +44,12 @@ pub type Unsupplied = reports.Unsupplied
 
 pub type Entry = suites.Entry
 pub type Suite = suites.Suite
+
+pub type Ending = runs.Ending
+pub type Recheck = rechecks.Recheck
+pub type Rechecked = verdicts.Rechecked
+pub type Run = runs.Run
+pub type Verdict = verdicts.Verdict
 
 // Explores an interface. `perform` gets an operation's name and arguments, and makes that call. Its
 // outcome should depend on those alone. If it panics or runs away, that's reported as a fault, but
@@ -85,4 +93,13 @@ pub fn verify<Value: Copy + Owned + Shown, E: Copy>(
   }
 
   if regressions.find_regression(interface, saved, perform) is some(regression) { fail regression }
+}
+
+// Runs every entry of a suite against the library as it is now, and gives each a verdict.
+pub fn recheck<Value: Copy + Owned + Shown, E: Copy>(
+  interface: Interface<Value>,
+  perform: concurrent fn(Str, [Value]) -> Outcome<Value> fails E,
+  suite: Suite,
+) -> Recheck fails E | Interrupted uses tasks {
+  rechecks.recheck(interface, suite, perform)
 }

@@ -107,7 +107,7 @@ spec fn departs(rerun: Run, recorded: [Text], regression: Regression) -> Bool {
     }
 }
 
-fn can_take<Value: Copy + Owned + Shown>(interface: Interface<Value>, step: Step) -> Bool {
+internal fn can_take<Value: Copy + Owned + Shown>(interface: Interface<Value>, step: Step) -> Bool {
   interface.operations.get(step.operation.name) == step.operation
     and step.arguments.all(source => match source {
       :seed(seed) => interface.seeds.has(seed)

@@ -4,10 +4,14 @@ import ./calls { Fault, Interrupted, Outcome, Product, attempt }
 import ./interfaces { Interface }
 import ./recipes { Recipe }
 
-internal type Ending = passed | rejected | faulty(List<Fault>)
+pub type Ending = passed | rejected | faulty(List<Fault>)
 
 // There's a result for each step that passed. If the run ended early, it was at the next step.
-internal data Run { results: List<Text>, ending: Ending }
+pub data Run { results: List<Text>, ending: Ending }
+
+internal fn Run.faults(self) -> List<Fault> {
+  if @ending is :faulty(faults) { faults } else { [] }
+}
 
 // The interface has to have the recipe's seeds.
 internal fn run<Value: Copy + Owned + Shown, E: Copy>(

@@ -3,8 +3,10 @@
 import json { Json }
 
 import ./failures { Failure }
+import ./recipes { Recipe }
 import ./regressions { RegressionTest }
 import ./reports { Report }
+import ./runs { Run }
 
 pub type Entry = test(RegressionTest) | failure(Failure)
 
@@ -21,4 +23,27 @@ pub fn Suite.from_report(report: Report) -> Suite {
 
 pub fn Suite.from_tests(tests: [RegressionTest]) -> Suite {
   Suite { entries: tests.map(saved => Entry.test(saved)) }
+}
+
+pub fn Entry.recipe(self) -> read Recipe {
+  match self {
+    :test(saved) => saved.recipe
+    :failure(failure) => failure.recipe
+  }
+}
+
+// Returns the recorded result of each step that passed.
+pub fn Entry.results(self) -> [Text] {
+  match self {
+    :test(saved) => saved.results
+    :failure(failure) => failure.results
+  }
+}
+
+// Returns the run that an entry records.
+internal fn Entry.recorded(self) -> Run {
+  match self {
+    :test(saved) => Run { results: saved.results, ending: :passed }
+    :failure(failure) => Run { results: failure.results, ending: :faulty([failure.fault]) }
+  }
 }
