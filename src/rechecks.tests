@@ -1,4 +1,4 @@
-import discoverer { Interface, Interrupted, Outcome }
+import discoverer { Interface, Interrupted, Outcome, RegressionTest }
 import tasks
 
 import ./ratios { describe, original, read_back, search }
@@ -34,6 +34,8 @@ fn recheck_with(suite: Suite, changes: Changes, interface: Interface<Int> = desc
 }
 
 fn Recheck.verdicts(self) -> List<Verdict> { @entries.map(rechecked => rechecked.verdict()) }
+
+fn Recheck.blame(self) -> List<Text> { @entries.map(rechecked => rechecked.blamed().join(" ")) }
 
 test "with no change, each test runs once, and the failure is still failing after ten repeats" {
   suite = saved(later_panics: 11)
@@ -125,6 +127,56 @@ test "an outdated entry isn't run" {
   expect checked.verdicts() == [:passed, :outdated, :passed, :outdated, :still_failing]
   expect not checked.is_clean()
   expect Calls.counts["double"] == 13 and not Calls.counts.has("square")
+}
+
+test "a step isn't blamed for a result that changed with its arguments" {
+  suite = saved(later_panics: 11)
+  expect recheck_with(suite, []).blame() == ["", "", "", "", "invert"]
+  expect recheck_with(suite, [("double", :returned(6))]).blame()
+    == ["double", "", "double", "double", "double invert"]
+
+  both = recheck_with(suite, [("double", :returned(6)), ("square", :returned(5))])
+  expect both.verdicts() == [:changed, :changed, :changed, :changed, :changed]
+  expect both.blame() == ["double", "square", "double", "double square", "double invert"]
+}
+
+test "a step isn't blamed for rejecting new arguments, but is for a fault on them" {
+  suite = saved()
+  rejecting = recheck_with(suite, [("double", :returned(6)), ("next", :rejected)])
+  expect rejecting.blame()[2] == "double"
+
+  failing = recheck_with(suite, [("double", :returned(6)), ("next", :failed("bad"))])
+  expect failing.blame() == ["double", "", "double next", "double", "double invert next"]
+  expect failing.entries[4].faults() == [:failed("bad")]
+}
+
+test "a step is judged again once its arguments are back to what was recorded" {
+  changes: Changes = [("double", :returned(6)), ("next", :returned(5)), ("invert", :returned(1))]
+  failure = recheck_with(saved(), changes).entries[4]
+  expect failure.verdict() == :changed
+
+  recorded = RegressionTest { recipe: failure.entry.recipe(), results: ["4", "5", "0"] }
+  expect recheck_with(Suite.from_tests([recorded]), changes).blame() == ["double invert"]
+}
+
+test "every outdated step is blamed, and not just the first" {
+  expect recheck_with(saved(), [], describe(without: ["square", "double"])).blame()
+    == ["double", "square", "double", "double square", "double invert"]
+}
+
+test "a flaky entry has the blame and the faults of both of its runs" {
+  suite = Suite { entries: saved(later_panics: 1).entries[4..] }
+  checked = discoverer.recheck(
+    describe(),
+    (operation, arguments) => match operation {
+      "next" if Calls.count(operation) == 2 => :failed("bad")
+      else => original(operation, arguments)
+    },
+    suite,
+  )
+
+  expect checked.verdicts() == [:flaky] and checked.blame() == ["invert next"]
+  expect checked.entries[0].faults() == [:failed("bad"), :panicked]
 }
 
 data Offline {}

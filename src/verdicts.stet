@@ -1,6 +1,6 @@
 // Rechecks one entry of a suite, and judges what it does now.
 
-import ./calls { Interrupted, Outcome }
+import ./calls { Fault, Interrupted, Outcome }
 import ./interfaces { Interface }
 import ./regressions { can_take }
 import ./runs { Run, run }
@@ -22,6 +22,7 @@ pub type Rechecked {
 
   // The first run, and then a later one if that disagreed with it. An outdated entry has none.
   pub readonly runs: List<Run>,
+  outdated_steps: List<Size> = [],
 }
 
 // A coin toss repeats ten times in one try of 1,024. Each run that runs away is slow.
@@ -35,9 +36,12 @@ internal fn recheck_entry<Value: Copy + Owned + Shown, E: Copy>(
   perform: concurrent fn(Str, [Value]) -> Outcome<Value> fails E,
 ) -> Rechecked fails E | Interrupted {
   recipe = entry.recipe()
-  if recipe.steps.any(step => not can_take(interface, step)) {
-    return Rechecked { entry, runs: [] }
+  var outdated_steps = List<Size>()
+  for at, step in recipe.steps {
+    if not can_take(interface, step) { outdated_steps.push(at) }
   }
+
+  if not outdated_steps.is_empty() { return Rechecked { entry, runs: [], outdated_steps } }
 
   first = run(interface, recipe, perform)
   if entry is :failure(_) or first != entry.recorded() {
@@ -68,6 +72,24 @@ pub fn Rechecked.verdict(self) -> Verdict {
 // Returns the result of each step that passed in the first run.
 pub fn Rechecked.results(self) -> List<Text> {
   if @runs.first() is some(first) { first.results } else { [] }
+}
+
+// Returns the faults that its runs had, sorted by how they print.
+pub fn Rechecked.faults(self) -> List<Fault> {
+  Set.of(@runs.flat_map(rerun => rerun.faults())).into_list().sorted_by(fault => "{fault}")
+}
+
+// Returns the operation of each step that differs, is outdated or has a fault, and a failure's own.
+// The names are sorted.
+pub fn Rechecked.blamed(self) -> List<Text> {
+  var positions = copy @outdated_steps
+  for rerun in @runs {
+    positions += differing_steps(@entry, rerun)
+    if rerun.ending is :faulty(_) { positions.push(rerun.results.size) }
+  }
+
+  if @entry is :failure(failure) { positions.push(failure.results.size) }
+  Set.of(positions.map(at => copy @entry.recipe().steps[at].operation.name)).into_list().sorted()
 }
 
 // Returns the positions of the steps whose arguments printed as recorded, and which gave another
