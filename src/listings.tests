@@ -1,6 +1,6 @@
 // Tries how seeds and results print, in each thing that shows a recipe.
 
-import discoverer { Flake, Interface, Regression, RegressionTest, Report }
+import discoverer { Flake, Interface, Regression, RegressionTest, Report, Suite }
 import json
 
 test "a failure's listing tells a seed from a result, and keeps each step on its line" {
@@ -28,6 +28,11 @@ fn verdict(interface: Interface<Text>, saved: RegressionTest, text: Str) -> Text
   }
 
   "passes"
+}
+
+fn rechecked(interface: Interface<Text>, saved: RegressionTest, text: Str) -> Text {
+  checked = discoverer.recheck(interface, (_, _) => :returned(text), Suite.from_tests([saved]))
+  "{checked.entries[0]}"
 }
 
 test "a test that was saved before texts were quoted still passes, and shows a change of spaces" {
@@ -139,6 +144,11 @@ test "any seed or result can be read back, and prints alike wherever it's shown"
   expect verdict(echoes(text), saved, "x") == "{call} returned {printed}, and now returns x"
   expect verdict(echoes(text), RegressionTest { ..saved, results: ["x"] }, text)
     == "{call} returned x, and now returns {printed}"
+
+  expect rechecked(echoes(text), saved, text) == "{call}  // {printed}"
+  expect rechecked(echoes(text), saved, "x") == "{call}  // returned {printed}, and now returns x"
+  expect rechecked(echoes(text), RegressionTest { ..saved, results: ["x"] }, text)
+    == "{call}  // returned x, and now returns {printed}"
 
   var interface = echoes(text)
   interface.add_operation("drop", ["echo"], "nothing")

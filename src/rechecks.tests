@@ -1,6 +1,8 @@
-import discoverer { Interface, Interrupted, Outcome, RegressionTest }
+import discoverer { Entry, Interface, Interrupted, Options, Outcome, RegressionTest }
+import json
 import tasks
 
+import ./arithmetic { arithmetic, avoids, calculate, is_below, recipe_of }
 import ./ratios { describe, original, read_back, search }
 import ./verdicts { Verdict }
 
@@ -177,6 +179,116 @@ test "a flaky entry has the blame and the faults of both of its runs" {
 
   expect checked.verdicts() == [:flaky] and checked.blame() == ["invert next"]
   expect checked.entries[0].faults() == [:failed("bad"), :panicked]
+}
+
+test "a recheck prints each group's shortest entry, with its old and new results" {
+  expect "{recheck_with(saved(), [("double", :returned(6))])}" == """
+    3 changed, blaming double:
+      v0 = double(2)  // returned 4, and now returns 6
+    1 changed, blaming double and invert:
+      v0 = double(2)  // returned 4, and now returns 6
+      v1 = next(v0)  // returned 5, and now returns 7
+      v2 = invert(v1)  // had a fault (panics), and now returns 50
+    1 passed, 4 changed
+    """
+}
+
+test "a group shows its faults, and which steps are outdated or weren't run" {
+  changes: Changes = [("next", :failed("bad"))]
+  expect "{recheck_with(saved(), changes, describe(without: ["square"]))}" == """
+    2 outdated, blaming square:
+      v0 = square(2)  // returned 4, and now needs an operation or a seed that the interface lacks
+    1 broken (fails with "bad"), blaming next:
+      v0 = double(2)  // 4
+      v1 = next(v0)  // returned 5, and now fails with "bad"
+    1 broken (fails with "bad"), blaming invert and next:
+      v0 = double(2)  // 4
+      v1 = next(v0)  // returned 5, and now fails with "bad"
+      v2 = invert(v1)  // had a fault (panics), and now isn't run
+    1 passed, 2 broken, 2 outdated
+    """
+}
+
+test "a flaky entry shows both of its runs" {
+  expect "{recheck_drifting(saved(later_panics: 11))}" == """
+    2 flaky, blaming square:
+      v0 = square(2)  // returned 4, and now returns 5
+      and in a later run:
+      v0 = square(2)  // returned 4, and now returns 6
+    1 still failing (panics), blaming invert:
+      v0 = double(2)  // 4
+      v1 = next(v0)  // 5
+      v2 = invert(v1)  // panics, as before
+    2 passed, 1 still failing, 2 flaky
+    """
+}
+
+test "a recheck in which everything passes is one line" {
+  saved_tests = json.encode(search().tests)
+  suite = Suite.from_tests(json.decode<List<RegressionTest>>(saved_tests))
+  expect "{recheck_with(suite, [])}" == "4 passed"
+
+  empty = recheck_with(Suite { entries: [] }, [])
+  expect "{empty}" == "0 passed" and empty.is_clean()
+}
+
+fn arithmetic_test(lines: [Str], results: [Text]) -> RegressionTest {
+  RegressionTest { recipe: recipe_of(lines), results }
+}
+
+test "a group is shown by the first of its shortest entries, whatever the order of their steps" {
+  suite = Suite.from_tests([
+    arithmetic_test(["negate 1", "add 1 1", "add 2 2"], ["0", "0", "0"]),
+    arithmetic_test(["add 1 2", "negate 2"], ["0", "0"]),
+    arithmetic_test(["negate 1", "add 1 1"], ["0", "0"]),
+  ])
+
+  expect "{discoverer.recheck(arithmetic([1, 2]), calculate, suite)}" == """
+    3 changed, blaming add and negate:
+      v0 = add(1, 2)  // returned 0, and now returns 3
+      v1 = negate(2)  // returned 0, and now returns -2
+    3 changed
+    """
+}
+
+test "entries with different faults are in different groups" {
+  var interface = arithmetic([1, 2])
+  interface.add_check("small", is_below(_, 3))
+  interface.add_check("not 4", avoids(_, 4))
+  suite =
+    Suite.from_tests([arithmetic_test(["add 1 2"], ["3"]), arithmetic_test(["add 2 2"], ["4"])])
+  expect "{discoverer.recheck(interface, calculate, suite)}".lines().filter(line => line[0] != ' ')
+    == [
+      `1 broken (breaks the check "small"), blaming add:`,
+      `1 broken (breaks the check "not 4" and breaks the check "small"), blaming add:`,
+      "2 broken",
+    ]
+}
+
+test "the last line counts the verdicts from passed down to outdated" {
+  var interface = arithmetic([1, 2])
+  interface.add_check("not 4", avoids(_, 4))
+  failure = discoverer.discover(interface, calculate, Options { turns: 100 }).failures[0]
+  fixed = json.decode<Entry>(json.encode(Entry.failure(failure)).replace(`"2"`, `"1"`))
+  tests = Suite.from_tests([
+    arithmetic_test(["add 7 7"], ["14"]),
+    arithmetic_test(["negate 1"], ["-1"]),
+    arithmetic_test(["add 2 2"], ["4"]),
+    arithmetic_test(["add 1 2"], ["0"]),
+    arithmetic_test(["add 1 1"], ["2"]),
+  ])
+
+  checked = discoverer.recheck(
+    interface,
+    (operation, arguments) => match operation {
+      "negate" => :returned(Calls.count(operation))
+      else => calculate(operation, arguments)
+    },
+    Suite { entries: tests.entries + [:failure(failure), fixed] },
+  )
+
+  expect "{checked}".lines().last()
+    == "1 passed, 1 fixed, 1 changed, 1 broken, 1 still failing, 1 flaky, 1 outdated"
 }
 
 data Offline {}

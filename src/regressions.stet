@@ -20,19 +20,21 @@ pub RegressionTest is Shown {
 // operation with the same kinds.
 pub type Change = returned(Text) | rejected | faulty(List<Fault>) | outdated
 
+internal fn Change.in_words(self) -> Text {
+  match self {
+    :returned(text) => "returns {legible(text)}"
+    :rejected => "is rejected"
+    :faulty(faults) => faults.map(fault => "{fault}").join(" and ")
+    :outdated => "needs an operation or a seed that the interface lacks"
+  }
+}
+
 // The first step of a test that didn't give its recorded result. `at` is its position.
 pub data Regression { at: Size, step: Step, recorded: Text, change: Change }
 
 pub Regression is Shown {
   fn text(self) -> Text {
-    now = match @change {
-      :returned(text) => "returns {legible(text)}"
-      :rejected => "is rejected"
-      :faulty(faults) => faults.map(fault => "{fault}").join(" and ")
-      :outdated => "needs an operation or a seed that the interface lacks"
-    }
-
-    "v{@at} = {@step} returned {legible(@recorded)}, and now {now}"
+    "v{@at} = {@step} returned {legible(@recorded)}, and now {@change.in_words()}"
   }
 }
 

@@ -2,7 +2,8 @@
 
 import ./calls { Fault, Interrupted, Outcome }
 import ./interfaces { Interface }
-import ./regressions { can_take }
+import ./recipes { legible }
+import ./regressions { Change, can_take }
 import ./runs { Run, run }
 import ./suites { Entry }
 
@@ -15,6 +16,10 @@ pub table Verdict | is_clean: Bool {
   changed         | false
   fixed           | true
   passed          | true
+}
+
+pub Verdict is Shown {
+  fn text(self) -> Text { @name.replace("_", " ") }
 }
 
 pub type Rechecked {
@@ -115,4 +120,53 @@ fn differing_steps(entry: Entry, rerun: Run) -> List<Size> {
   }
 
   positions
+}
+
+// Lists the steps with their old and new results. A flaky entry is listed for each of its runs.
+pub Rechecked is Shown {
+  fn text(self) -> Text {
+    if @runs.is_empty() {
+      return listing(@entry, at => if @outdated_steps.has(at) { :outdated } else { none })
+    }
+
+    @runs.map(rerun => listing(@entry, at => step_in(rerun, at))).join("\nand in a later run:\n")
+  }
+}
+
+// What a step did in a run, or none if the run didn't get that far.
+fn step_in(run: Run, at: Size) -> Change? {
+  if run.results.get(at) is some(text) { return :returned(text) }
+  if at > run.results.size { return none }
+
+  match run.ending {
+    :passed => none
+    :rejected => :rejected
+    :faulty(faults) => :faulty(faults)
+  }
+}
+
+fn listing(entry: Entry, now_at: fn(Size) -> Change?) -> Text {
+  recorded = entry.recorded()
+  var lines = List<Text>()
+  for at, step in entry.recipe().steps {
+    before = step_in(recorded, at) else panic("an entry records each of its steps")
+    lines.push("v{at} = {step}  // {comparison(before, now_at(at))}")
+  }
+
+  lines.join("\n")
+}
+
+fn comparison(before: Change, now: Change?) -> Text {
+  if now == before {
+    return if before is :returned(text) { legible(text) } else { "{before.in_words()}, as before" }
+  }
+
+  past = match before {
+    :returned(text) => "returned {legible(text)}"
+    :rejected => "was rejected"
+    :faulty(_) | :outdated => "had a fault ({before.in_words()})"
+  }
+
+  present = if now is some(change) { change.in_words() } else { "isn't run" }
+  "{past}, and now {present}"
 }
