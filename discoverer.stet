@@ -43,6 +43,7 @@ pub type Tally = schedules.Tally
 pub type Unsupplied = reports.Unsupplied
 
 pub type Entry = suites.Entry
+pub type RejectionTest = suites.RejectionTest
 pub type Suite = suites.Suite
 
 pub type Ending = runs.Ending

@@ -1,4 +1,4 @@
-import discoverer { Entry, Interface, Interrupted, Options, Outcome, RegressionTest }
+import discoverer { Entry, Interface, Interrupted, Options, Outcome, RegressionTest, RejectionTest }
 import json
 import tasks
 
@@ -289,6 +289,23 @@ test "the last line counts the verdicts from passed down to outdated" {
 
   expect "{checked}".lines().last()
     == "1 passed, 1 fixed, 1 changed, 1 broken, 1 still failing, 1 flaky, 1 outdated"
+}
+
+test "a test that ends with a rejection only passes while that step is rejected" {
+  rejection = RejectionTest { recipe: recipe_of(["add 1 2", "halve v0"]), results: ["3"] }
+  (sum, half, verdict, blame, last_step) = each(
+    (3, Outcome<Int>.rejected, Verdict.passed, "", "is rejected, as before"),
+    (3, :returned(1), :changed, "halve", "was rejected, and now returns 1"),
+    (3, :failed("bad"), :broken, "halve", `was rejected, and now fails with "bad"`),
+    (5, :rejected, :changed, "add", "is rejected, as before"),
+    (4, :returned(2), :changed, "add", "was rejected, and now returns 2"),
+  )
+
+  changes: Changes = [("add", :returned(sum)), ("halve", half)]
+  checked = recheck_with(Suite { entries: [:rejection(rejection)] }, changes, arithmetic([1, 2]))
+  expect checked.verdicts() == [verdict] and checked.blame() == [copy blame]
+  expect "{checked.entries[0]}".ends_with("v1 = halve(v0)  // {last_step}")
+  expect Calls.counts["halve"] == if verdict is :passed { 1 } else { 11 }
 }
 
 data Offline {}

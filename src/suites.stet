@@ -8,7 +8,11 @@ import ./regressions { RegressionTest }
 import ./reports { Report }
 import ./runs { Run }
 
-pub type Entry = test(RegressionTest) | failure(Failure)
+// A test that passes while its last step is rejected, and the steps before that give `results`.
+pub data RejectionTest { recipe: Recipe, results: List<Text> }
+  where results.size + 1 == recipe.steps.size, "needs one result for each step but the last"
+
+pub type Entry = test(RegressionTest) | rejection(RejectionTest) | failure(Failure)
 
 pub data Suite { entries: List<Entry> }
 
@@ -28,6 +32,7 @@ pub fn Suite.from_tests(tests: [RegressionTest]) -> Suite {
 pub fn Entry.recipe(self) -> read Recipe {
   match self {
     :test(saved) => saved.recipe
+    :rejection(saved) => saved.recipe
     :failure(failure) => failure.recipe
   }
 }
@@ -36,6 +41,7 @@ pub fn Entry.recipe(self) -> read Recipe {
 pub fn Entry.results(self) -> [Text] {
   match self {
     :test(saved) => saved.results
+    :rejection(saved) => saved.results
     :failure(failure) => failure.results
   }
 }
@@ -44,6 +50,7 @@ pub fn Entry.results(self) -> [Text] {
 internal fn Entry.recorded(self) -> Run {
   match self {
     :test(saved) => Run { results: saved.results, ending: :passed }
+    :rejection(saved) => Run { results: saved.results, ending: :rejected }
     :failure(failure) => Run { results: failure.results, ending: :faulty([failure.fault]) }
   }
 }

@@ -28,6 +28,7 @@ const recipe = `"recipe":{"steps":[`
 fn saved_suite(fault: Str = `"panicked"`) -> Text {
   `{"entries":[`
     + (`{"test":{` + recipe + `,"results":["4","5"]}},`)
+    + (`{"rejection":{` + recipe + `,"results":["6"]}},`)
     + (`{"failure":{` + recipe + `,"results":["4"],"fault":` + fault + `}}`)
     + `]}`
 }
@@ -43,7 +44,7 @@ test "a suite's saved form has each kind of entry and fault" {
   )
 
   suite = json.decode<Suite>(saved_suite(text))
-  expect suite.entries is [:test(_), :failure(failure)] and failure.fault == fault
+  expect suite.entries is [:test(_), :rejection(_), :failure(failure)] and failure.fault == fault
   expect json.encode(suite) == saved_suite(text)
 }
 
@@ -54,6 +55,8 @@ test "a suite is refused if an entry is malformed" {
     (`["even"]`, `["even","even"]`),
     (`["4","5"]`, `["4"]`),
     (`["4"],"fault"`, `["4","5"],"fault"`),
+    (`["6"]`, `["6","7"]`),
+    (`["6"]`, `[]`),
     (`["4"],"fault"`, `[],"fault"`),
     (recipe + `,"results":["4"],"fault"`, `"recipe":{"steps":[]},"results":[],"fault"`),
     (`0}]}]},"results":["4"],"fault"`, `1}]}]},"results":["4"],"fault"`),

@@ -98,7 +98,7 @@ pub fn Rechecked.blamed(self) -> List<Text> {
 }
 
 // Returns the positions of the steps whose arguments printed as recorded, and which gave another
-// result all the same, or were rejected.
+// result all the same, were newly rejected or were no longer rejected.
 fn differing_steps(entry: Entry, rerun: Run) -> List<Size> {
   recorded = entry.results()
   var positions = List<Size>()
@@ -113,7 +113,8 @@ fn differing_steps(entry: Entry, rerun: Run) -> List<Size> {
     is_different = match (recorded.get(at), rerun.results.get(at)) {
       (some(before), some(now)) => now != before
       (some(_), none) => rerun.ending is :rejected
-      (none, _) => false
+      (none, some(_)) => entry is :rejection(_)
+      (none, none) => false
     }
 
     if has_same_arguments and is_different { positions.push(at) }
