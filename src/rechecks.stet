@@ -22,6 +22,14 @@ pub fn recheck<Value: Copy + Owned + Shown, E: Copy>(
 // Whether every entry passed, is fixed or is still failing.
 pub fn Recheck.is_clean(self) -> Bool { @entries.all(rechecked => rechecked.verdict().is_clean) }
 
+// Returns a new suite, and makes no calls. If every operation that an entry blames is named, then a
+// changed or fixed one becomes a test of what it did in this recheck, and an outdated one is
+// dropped. The others stay as they were.
+pub fn Recheck.accept(self, operations: [Text]) -> Suite {
+  names = Set.of(operations)
+  Suite { entries: @entries.filter_map(rechecked => rechecked.accepted(names)) }
+}
+
 // What the entries in one group have in common.
 data Heading { verdict: Verdict, faults: List<Fault>, blamed: List<Text> }
 

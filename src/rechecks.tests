@@ -3,7 +3,7 @@ import json
 import tasks
 
 import ./arithmetic { arithmetic, avoids, calculate, is_below, recipe_of }
-import ./ratios { describe, original, read_back, search }
+import ./ratios { all_operations, describe, original, read_back, search }
 import ./verdicts { Verdict }
 
 port Calls {
@@ -306,6 +306,102 @@ test "a test that ends with a rejection only passes while that step is rejected"
   expect checked.verdicts() == [verdict] and checked.blame() == [copy blame]
   expect "{checked.entries[0]}".ends_with("v1 = halve(v0)  // {last_step}")
   expect Calls.counts["halve"] == if verdict is :passed { 1 } else { 11 }
+}
+
+fn last_line(checked: Recheck) -> Text { "{checked}".lines().last() else panic("it has counts") }
+
+// Accepts some operations, saves and reads back the new suite, and rechecks it with the same
+// changes.
+fn after_accepting(operations: [Text], suite: Suite, changes: Changes) -> Recheck {
+  recheck_with(read_back(recheck_with(suite, changes).accept(operations)), changes)
+}
+
+test "with no change, accepting everything makes no calls and gives an equal suite" {
+  suite = saved(later_panics: 11)
+  checked = recheck_with(suite, [])
+  expect last_line(checked) == "4 passed, 1 still failing"
+
+  calls = copy Calls.counts
+  expect checked.accept(all_operations) == suite
+  expect Calls.counts == calls
+}
+
+test "a changed failure is only renewed if its own operation is named too" {
+  suite = saved()
+  changes: Changes = [("double", :returned(6))]
+  checked = after_accepting(["double", "unheard of", "double"], suite, changes)
+  expect last_line(checked) == "4 passed, 1 changed"
+  expect checked.entries[2].entry.results() == ["6", "7"]
+  expect checked.entries[4].entry == suite.entries[4]
+  expect last_line(after_accepting(["double", "invert"], suite, changes)) == "5 passed"
+  expect recheck_with(suite, changes).accept(["invert", "next"]) == suite
+}
+
+test "an entry isn't renewed while it blames an operation that wasn't named" {
+  suite = saved()
+  changes: Changes = [("double", :returned(6)), ("square", :returned(5))]
+  expect last_line(recheck_with(suite, changes)) == "5 changed"
+
+  checked = after_accepting(["double"], suite, changes)
+  expect last_line(checked) == "2 passed, 3 changed"
+  expect checked.entries[3].entry.results() == ["4", "4", "8"]
+}
+
+test "a fixed failure becomes a test, which breaks if the bug comes back" {
+  suite = saved(later_panics: 11)
+  changes: Changes = [("invert", each(Outcome<Int>.rejected, :returned(0)))]
+  checked = recheck_with(suite, changes)
+  expect last_line(checked) == "4 passed, 1 fixed"
+  expect checked.accept([]) == suite
+
+  renewed = read_back(checked.accept(["invert"]))
+  expect last_line(recheck_with(renewed, changes)) == "5 passed"
+
+  relapsed = recheck_with(renewed, [])
+  expect last_line(relapsed) == "4 passed, 1 broken" and not relapsed.is_clean()
+}
+
+test "a renewed test ends at the step that was rejected" {
+  suite = saved()
+  changes: Changes = [("double", :rejected)]
+  expect last_line(recheck_with(suite, changes)) == "1 passed, 4 changed"
+
+  checked = after_accepting(["double"], suite, changes)
+  expect last_line(checked) == "4 passed, 1 changed"
+  expect checked.entries[2].entry is :rejection(test) and "{test.recipe}" == "v0 = double(2)"
+}
+
+test "a broken entry is never accepted" {
+  suite = saved()
+  changes: Changes = [("double", :returned(6)), ("next", :failed("bad"))]
+  expect last_line(recheck_with(suite, changes)) == "1 passed, 2 changed, 2 broken"
+
+  checked = after_accepting(all_operations, suite, changes)
+  expect last_line(checked) == "3 passed, 2 broken"
+  for at in [2, 4] { expect checked.entries[at].entry == suite.entries[at] }
+}
+
+test "a flaky entry is never accepted" {
+  suite = saved(later_panics: 11)
+  expect recheck_drifting(suite).accept(["square"]) == suite
+}
+
+test "an outdated entry is dropped once its operations are named" {
+  suite = saved(later_panics: 22)
+  interface = describe(without: ["square"])
+  checked = recheck_with(suite, [], interface)
+  expect last_line(checked) == "2 passed, 1 still failing, 2 outdated"
+  expect checked.accept(["join"]) == suite
+
+  rest = checked.accept(["square"])
+  expect rest.entries == [suite.entries[0], suite.entries[2], suite.entries[4]]
+  expect last_line(recheck_with(rest, [], interface)) == "2 passed, 1 still failing"
+}
+
+test "an outdated failure is only dropped if its own operation is named too" {
+  checked = recheck_with(saved(), [], describe(without: ["next"]))
+  expect checked.accept(["next"]).entries.size == 4
+  expect checked.accept(["next", "invert"]).entries.size == 3
 }
 
 data Offline {}

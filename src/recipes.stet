@@ -49,6 +49,8 @@ internal fn Recipe.push(edit self, take step: Step) {
   @steps.push(step)
 }
 
+internal fn Recipe.first_steps(self, count: Size) -> Recipe { Recipe { steps: @steps[..count] } }
+
 internal fn Recipe.last_operation(self) -> Str { @steps[@steps.size - 1].operation.name }
 
 // Returns the positions of the steps that it takes to make these arguments, in order.

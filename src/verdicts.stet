@@ -2,10 +2,10 @@
 
 import ./calls { Fault, Interrupted, Outcome }
 import ./interfaces { Interface }
-import ./recipes { legible }
-import ./regressions { Change, can_take }
+import ./recipes { Recipe, legible }
+import ./regressions { Change, RegressionTest, can_take }
 import ./runs { Run, run }
-import ./suites { Entry }
+import ./suites { Entry, RejectionTest }
 
 // An entry gets the first of these that fits.
 pub table Verdict | is_clean: Bool {
@@ -95,6 +95,28 @@ pub fn Rechecked.blamed(self) -> List<Text> {
 
   if @entry is :failure(failure) { positions.push(failure.results.size) }
   Set.of(positions.map(at => copy @entry.recipe().steps[at].operation.name)).into_list().sorted()
+}
+
+// Returns what an entry becomes once the changes to these operations are accepted, or none if it's
+// dropped.
+internal fn Rechecked.accepted(self, names: Set<Text>) -> Entry? {
+  if not @blamed().all(name => names.has(name)) { return @entry }
+
+  match @verdict() {
+    :changed | :fixed => test_of(@entry.recipe(), @runs[0])
+    :outdated => none
+    :flaky | :still_failing | :broken | :passed => @entry
+  }
+}
+
+// Makes a test of what a recipe did in a run.
+fn test_of(recipe: Recipe, rerun: Run) -> Entry {
+  results = rerun.results
+  match rerun.ending {
+    :passed => :test(RegressionTest { recipe, results })
+    :rejected => :rejection(RejectionTest { recipe: recipe.first_steps(results.size + 1), results })
+    :faulty(_) => panic("an entry with a fault is neither changed nor fixed")
+  }
 }
 
 // Returns the positions of the steps whose arguments printed as recorded, and which gave another
