@@ -41,9 +41,10 @@ fn Library.tokens(self) -> Set<Token> { Set.of(@seeds.map(((color, bit)) => Toke
 
 fn is_unspoiled(call: Call<Token>, check: Str) -> Bool { not call.result.spoils.has(check) }
 
-fn Library.interface(self) -> Interface<Token> {
+fn Library.interface(self, unlisted: [Text] = []) -> Interface<Token> {
   var interface = Interface<Token>.new()
   for at, signature in @signatures {
+    if unlisted.has("{at}") { continue }
     interface.add_operation(
       "{at}",
       signature.arguments.map(color => color.name),
@@ -333,4 +334,156 @@ test "a test is outdated on an interface that has none of its operations" (libra
 
 test "a search gives the same report each time" (library: Library) {
   expect library.explore() == library.explore()
+}
+
+type Fate = kept | also_kept | rewritten | rejecting | unlisted
+
+// A later version of a library, and the operations that its maintainer then accepts.
+data Version { fates: [Fate; 5], salt: u16, loses_seed: Bool, is_named: [Bool; 5] }
+
+data Changed { library: Library, version: Version }
+
+fn Changed.perform(self, operation: Str, arguments: [Token]) -> Outcome<Token> {
+  match @version.fates[operation.to_int() else panic("an operation's name is a number")] {
+    :kept | :also_kept => @library.perform(operation, arguments)
+    :rewritten => Library { ..@library, salt: @version.salt }.perform(operation, arguments)
+    :rejecting => :rejected
+    :unlisted => panic("an outdated entry was run")
+  }
+}
+
+fn names_where(flags: [Bool]) -> List<Text> {
+  var names = List<Text>()
+  for at, flag in flags {
+    if flag { names.push("{at}") }
+  }
+
+  names
+}
+
+fn Changed.unlisted(self) -> List<Text> {
+  names_where(@version.fates.map(fate => fate is :unlisted))
+}
+
+fn Changed.seeded(self) -> Library {
+  if @version.loses_seed {
+    Library { ..@library, seeds: @library.seeds.first_items(1) }
+  } else {
+    @library
+  }
+}
+
+fn Changed.recheck(self, suite: Suite) -> Recheck {
+  interface = @seeded().interface(@unlisted())
+  recheck(interface, (operation, arguments) => @perform(operation, arguments), suite)
+}
+
+data Judgment { verdict: Verdict, blamed: Set<Text>, results: List<Text>, calls: Int }
+
+// The model of a recheck, for a library whose runs always agree.
+fn Changed.judge(self, entry: Entry) -> Judgment {
+  steps = entry.recipe().steps
+  recorded = entry.results()
+  seeds = @seeded().tokens().keys().map(token => "{token}")
+  outdated = steps.filter(
+    step => @unlisted().has(step.operation.name)
+      or step.arguments.any(source => source is :seed(seed) and not seeds.has(seed.text))
+  )
+
+  var blamed = Set.of(outdated.map(step => copy step.operation.name))
+  if entry is :failure(failure) { blamed.add(failure.operation()) }
+  if not outdated.is_empty() {
+    return Judgment { verdict: :outdated, blamed, results: [], calls: 0 }
+  }
+
+  var tokens = List<Token>(), fitting = List<Verdict>(), calls = 0
+  for at, step in steps {
+    arguments = step.arguments.map(source => match source {
+      :seed(seed) => @library.token_of(seed)
+      :result(earlier) => tokens[earlier]
+    })
+
+    calls += 1
+    outcome = @perform(step.operation.name, arguments)
+    is_failing_step = entry is :failure(_) and at == steps.size - 1
+    if not faults_of(outcome).is_empty() {
+      is_known =
+        is_failing_step and entry is :failure(failure) and faults_of(outcome).has(failure.fault)
+      fitting.push(if is_known { :still_failing } else { :broken })
+      blamed.add(step.operation.name)
+      break
+    }
+
+    recorded_arguments = step.arguments.map(source => match source {
+      :seed(seed) => copy seed.text
+      :result(earlier) => copy recorded[earlier]
+    })
+
+    now = if outcome is :returned(token) { "{token}" } else { "rejected" }
+    before = if at < recorded.size { copy recorded[at] } else { "rejected" }
+    if is_failing_step {
+      fitting.push(:fixed)
+    } else if arguments.map(token => "{token}") == recorded_arguments and now != before {
+      fitting.push(:changed)
+      blamed.add(step.operation.name)
+    }
+
+    :returned(made) = outcome else break
+    tokens.push(made)
+  }
+
+  verdict =
+    [Verdict.still_failing, :broken, :changed, :fixed].first_where(v => fitting.has(v)) else :passed
+  runs = if verdict is :passed { 1 } else { 11 }
+  Judgment { verdict, blamed, results: tokens.map(token => "{token}"), calls: calls * runs }
+}
+
+// The second version is rechecked with a suite that accepting has changed.
+test "rechecking and accepting agree with the model, from one version to the next" (
+  library: Library,
+  versions: [Version; 2],
+) {
+  var suite = Suite.from_report(library.explore(30))
+  for version in versions {
+    changed = Changed { library, version }
+    var meter = CallCounts {}
+    checked = with Meter = edit meter {
+      recheck(changed.seeded().interface(changed.unlisted()), (operation, arguments) => {
+        Meter.count(operation)
+        changed.perform(operation, arguments)
+      }, suite)
+    }
+
+    judgments = suite.entries.map(entry => changed.judge(entry))
+    expect checked.entries.size == judgments.size
+    expect meter.counts.values().sum() == judgments.sum(judgment => judgment.calls)
+    expect checked.is_clean()
+      == judgments.all(judgment => judgment.verdict is :passed | :fixed | :still_failing)
+
+    names = names_where(version.is_named)
+    accepted = json.decode<Suite>(json.encode(checked.accept(names)))
+    var kept = 0
+    for at, judgment in judgments {
+      rechecked = checked.entries[at]
+      expect rechecked.verdict() == judgment.verdict and rechecked.results() == judgment.results
+      expect rechecked.blamed() == judgment.blamed.keys().sorted()
+
+      is_named = judgment.blamed.all(name => names.has(name))
+      if is_named and judgment.verdict is :outdated { continue }
+
+      entry = accepted.entries[kept]
+      kept += 1
+      if is_named and judgment.verdict is :changed | :fixed {
+        expect entry.results() == judgment.results
+        expect entry.recipe().steps
+          == suite.entries[at].recipe().steps.first_items(judgment.results.size + 1)
+        expect "{changed.recheck(Suite { entries: [entry] })}" == "1 passed"
+      } else {
+        expect entry == suite.entries[at]
+      }
+    }
+
+    expect accepted.entries.size == kept
+    suite = accepted
+  }
 }
