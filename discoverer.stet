@@ -102,5 +102,7 @@ pub fn recheck<Value: Copy + Owned + Shown, E: Copy>(
   perform: concurrent fn(Str, [Value]) -> Outcome<Value> fails E,
   suite: Suite,
 ) -> Recheck fails E | Interrupted uses tasks {
+  claim if succeeds { result.is_of(interface, suite) }
+
   rechecks.recheck(interface, suite, perform)
 }

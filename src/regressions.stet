@@ -87,7 +87,10 @@ pub spec fn is_first_change<Value: Copy + Owned + Shown>(
     }
 }
 
-spec fn is_listed<Value: Copy + Owned + Shown>(interface: Interface<Value>, step: Step) -> Bool {
+internal spec fn is_listed<Value: Copy + Owned + Shown>(
+  interface: Interface<Value>,
+  step: Step,
+) -> Bool {
   interface.operations.get(step.operation.name) == step.operation
     and every source in step.arguments {
       if source is :seed(seed) { interface.seeds.has(seed) }

@@ -3,7 +3,7 @@
 import ./calls { Fault, Interrupted, Outcome }
 import ./interfaces { Interface }
 import ./recipes { Recipe, legible }
-import ./regressions { Change, RegressionTest, can_take }
+import ./regressions { Change, RegressionTest, can_take, is_listed }
 import ./runs { Run, run }
 import ./suites { Entry, RejectionTest }
 
@@ -29,6 +29,23 @@ pub type Rechecked {
   pub readonly runs: List<Run>,
   outdated_steps: List<Size> = [],
 }
+  claim every rerun in @runs { is_run_of(rerun, @entry.recipe()) }
+
+spec fn is_run_of(rerun: Run, recipe: Recipe) -> Bool {
+  rerun.results.size <= recipe.steps.size
+    and (rerun.ending is :passed) == (rerun.results.size == recipe.steps.size)
+}
+
+// Whether an entry's runs are real runs of its recipe, and it has none only if it's outdated.
+pub spec fn Rechecked.was_observed<Value: Copy + Owned + Shown>(
+  self,
+  interface: Interface<Value>,
+) -> Bool {
+  @runs.is_empty() == (any step in @entry.recipe().steps { not is_listed(interface, step) })
+    and every rerun in @runs {
+      any run<Value>(_, recipe) returned seen { recipe == @entry.recipe() and seen == rerun }
+    }
+}
 
 // A coin toss repeats ten times in one try of 1,024. Each run that runs away is slow.
 fn repeats_to_confirm(first: Run) -> Int {
@@ -40,6 +57,20 @@ internal fn recheck_entry<Value: Copy + Owned + Shown, E: Copy>(
   entry: Entry,
   perform: concurrent fn(Str, [Value]) -> Outcome<Value> fails E,
 ) -> Rechecked fails E | Interrupted {
+  claim if succeeds { result.entry == entry and result.was_observed(interface) }
+  claim if succeeds and result.runs.is_empty() { run never called }
+
+  // No run that disagreed is overlooked, and an entry is only flaky if one did.
+  claim if succeeds {
+    every run<Value> returned seen { result.runs.has(seen) }
+  }
+
+  claim if succeeds and result.runs.size > 1 { result.runs[0] != result.runs[1] }
+
+  claim if succeeds and result.runs is [only] {
+    run.calls.size == if passes(entry, only) { 1 } else if ran_away(only) { 2 } else { 11 }
+  }
+
   recipe = entry.recipe()
   var outdated_steps = List<Size>()
   for at, step in recipe.steps {
@@ -59,7 +90,44 @@ internal fn recheck_entry<Value: Copy + Owned + Shown, E: Copy>(
   Rechecked { entry, runs: [first] }
 }
 
+spec fn ran_away(rerun: Run) -> Bool {
+  rerun.ending is :faulty(faults)
+    and any fault in faults { fault is :out_of_time | :out_of_memory | :runaway_check(_) }
+}
+
+// Whether an entry is a test, and a run did just what it records.
+pub spec fn passes(entry: Entry, rerun: Run) -> Bool {
+  match entry {
+    :test(saved) => rerun.results == saved.results and rerun.ending is :passed
+    :rejection(saved) => rerun.results == saved.results and rerun.ending is :rejected
+    :failure(_) => false
+  }
+}
+
+// Whether a run got to a failure's last step with every result as recorded, and had no fault.
+spec fn fixes(entry: Entry, rerun: Run) -> Bool {
+  entry is :failure(failure)
+    and rerun.ending is not :faulty(_)
+    and every at, text in failure.results { rerun.results.get(at) == text }
+}
+
+spec fn still_fails(entry: Entry, rerun: Run) -> Bool {
+  entry is :failure(failure)
+    and rerun.results.size == failure.results.size
+    and rerun.ending is :faulty(faults)
+    and faults.has(failure.fault)
+}
+
 pub fn Rechecked.verdict(self) -> Verdict {
+  claim (result is :outdated) == @runs.is_empty()
+  claim (result is :flaky) == (@runs.size > 1)
+  claim if @runs is [rerun] {
+    (result is :passed) == passes(@entry, rerun)
+      and (result is :fixed) == fixes(@entry, rerun)
+      and (result is :still_failing) == still_fails(@entry, rerun)
+      and (result is :broken | :still_failing) == (rerun.ending is :faulty(_))
+  }
+
   if @runs.is_empty() { return :outdated }
   [rerun] = @runs else return :flaky
 
@@ -70,7 +138,15 @@ pub fn Rechecked.verdict(self) -> Verdict {
   }
 
   if rerun.ending is :faulty(_) { return :broken }
-  if not differing_steps(@entry, rerun).is_empty() { return :changed }
+
+  differing = differing_steps(@entry, rerun)
+  if not differing.is_empty() {
+    prove differs(@entry, rerun, differing[0])
+    return :changed
+  }
+
+  prove not differs(@entry, rerun, rerun.results.size)
+  prove not differs(@entry, rerun, @entry.results().size)
   if @entry is :failure(_) { :fixed } else { :passed }
 }
 
@@ -87,8 +163,22 @@ pub fn Rechecked.faults(self) -> List<Fault> {
 // Returns the operation of each step that differs, is outdated or has a fault, and a failure's own.
 // The names are sorted.
 pub fn Rechecked.blamed(self) -> List<Text> {
+  claim every rerun in @runs {
+    every at, step in @entry.recipe().steps {
+      if differs(@entry, rerun, at) { result.has(step.operation.name) }
+    }
+  }
+
+  claim if @entry is :failure(failure) { result.has(failure.operation()) }
+
   var positions = copy @outdated_steps
-  for rerun in @runs {
+  for done, rerun in @runs {
+    invariant every earlier in @runs[..done] {
+      every at: Size {
+        if differs(@entry, earlier, at) { positions.has(at) }
+      }
+    }
+
     positions += differing_steps(@entry, rerun)
     if rerun.ending is :faulty(_) { positions.push(rerun.results.size) }
   }
@@ -100,6 +190,9 @@ pub fn Rechecked.blamed(self) -> List<Text> {
 // Returns what an entry becomes once the changes to these operations are accepted, or none if it's
 // dropped.
 internal fn Rechecked.accepted(self, names: Set<Text>) -> Entry? {
+  claim if result is some(entry) { entry == @entry or @is_renewed_as(entry, names.keys()) }
+  claim if result is none { @runs.is_empty() }
+
   if not @blamed().all(name => names.has(name)) { return @entry }
 
   match @verdict() {
@@ -107,6 +200,19 @@ internal fn Rechecked.accepted(self, names: Set<Text>) -> Entry? {
     :outdated => none
     :flaky | :still_failing | :broken | :passed => @entry
   }
+}
+
+// Whether a test records a run that no other disagreed with, and in which each step that differs is
+// of a named operation. Such a run had no fault. A failure's own operation has to be named too.
+pub spec fn Rechecked.is_renewed_as(self, renewed: Entry, names: [Text]) -> Bool {
+  steps = @entry.recipe().steps
+  @runs is [rerun]
+    and passes(renewed, rerun)
+    and (every at, step in renewed.recipe().steps { steps.get(at) == step })
+    and (every at, step in steps {
+      if differs(@entry, rerun, at) { names.has(step.operation.name) }
+    })
+    and if @entry is :failure(failure) { names.has(failure.operation()) }
 }
 
 // Makes a test of what a recipe did in a run.
@@ -119,9 +225,35 @@ fn test_of(recipe: Recipe, rerun: Run) -> Entry {
   }
 }
 
-// Returns the positions of the steps whose arguments printed as recorded, and which gave another
-// result all the same, were newly rejected or were no longer rejected.
+// Whether a step's arguments printed as recorded, and yet it gave another result, was newly
+// rejected or was no longer rejected. A failure's last step never differs.
+spec fn differs(entry: Entry, rerun: Run, at: Int) -> Bool {
+  steps = entry.recipe().steps
+  is_last = at == steps.size - 1
+  was_rejected = is_last and entry is :rejection(_)
+  is_rejected = at == rerun.results.size and rerun.ending is :rejected
+  0 <= at < steps.size
+    and not (is_last and entry is :failure(_))
+    and (every source in steps[at].arguments {
+      if source is :result(earlier) { rerun.results.get(earlier) == entry.results().get(earlier) }
+    })
+    and if rerun.results.get(at) is some(text) {
+      entry.results().get(at) != text
+    } else {
+      is_rejected and not was_rejected
+    }
+}
+
 fn differing_steps(entry: Entry, rerun: Run) -> List<Size> {
+  claim every at: Size { result.has(at) == differs(entry, rerun, at) }
+
+  // The first result to change has the recorded arguments, so no change goes without blame.
+  claim if result.is_empty() {
+    every at, text in entry.results() {
+      if at < rerun.results.size { rerun.results[at] == text }
+    }
+  }
+
   recorded = entry.results()
   var positions = List<Size>()
   for at, step in entry.recipe().steps {
