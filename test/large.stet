@@ -1,6 +1,8 @@
-// Runs a long search of a wide interface, to catch work that grows faster than the pool does.
+// Runs a long search of a wide interface, and rechecks its suite, to catch work that grows faster
+// than the pool or the suite does.
 
-import discoverer { Call, Interface, Options, Outcome }
+import discoverer { Call, Interface, Options, Outcome, Suite }
+import json
 
 const operation_count = 1000
 const kind_count = 50
@@ -11,6 +13,23 @@ fn perform(operation: Str, arguments: [Int]) -> Outcome<Int> {
 }
 
 fn is_not_round(call: Call<Int>) -> Bool { call.result % 1000 != 0 }
+
+// Changes every operation, and says whether accepting them all renews each entry that it should.
+fn renews(interface: Interface<Int>, suite: Suite) -> Bool {
+  checked = discoverer.recheck(interface, shifted, json.decode<Suite>(json.encode(suite)))
+  accepted = checked.accept(List.filled_by(operation_count, n => "{n}"))
+  again = discoverer.recheck(interface, shifted, accepted)
+  Console.print("{checked}".lines().last() else panic("a recheck ends with its counts"))
+
+  renewed = checked.entries.count(rechecked => rechecked.verdict() is :changed | :fixed)
+  renewed > suite.entries.size * 9 / 10
+    and again.entries.size == suite.entries.size
+    and again.entries.count(rechecked => rechecked.verdict() is :passed) == renewed
+}
+
+fn shifted(operation: Str, arguments: [Int]) -> Outcome<Int> {
+  perform(operation, [arguments[0], arguments[1] + 1])
+}
 
 fn main() -> u8 {
   // Each kind is made from the one before it, and only the first has seeds.
@@ -33,5 +52,6 @@ fn main() -> u8 {
     and report.failures.size > 100
     and report.flakes.is_empty()
     and report.unsupplied.is_empty()
+    and renews(interface, Suite.from_report(report))
   if is_right { 0 } else { 1 }
 }

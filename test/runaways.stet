@@ -1,7 +1,7 @@
 // Limits on time and memory only work in a built program, so this script tries them on a library
 // that hangs, hoards memory and panics.
 
-import discoverer { Call, Interface, Options, Outcome }
+import discoverer { Call, Interface, Options, Outcome, Report, Suite }
 import tasks
 
 fn spin(start: Int) -> Int {
@@ -28,6 +28,31 @@ fn perform(operation: Str, arguments: [Int]) -> Outcome<Int> {
 
 fn settles(call: Call<Int>) -> Bool { call.operation != "echo" or spin(call.result) == call.result }
 
+port Meter {
+  count(operation: Str)
+}
+
+shared type CallCounts { counts: Map<Text, Int> = Map() }
+
+CallCounts is Meter {
+  fn count(edit self, operation: Str) { @counts.increment(operation) }
+}
+
+// Whether each failure is still failing, after one repeat if it ran away, and ten if it didn't.
+fn rechecks_briefly(interface: Interface<Int>, suite: Suite) -> Bool {
+  var meter = CallCounts {}
+  checked = with Meter = edit meter {
+    discoverer.recheck(interface, (operation, arguments) => {
+      Meter.count(operation)
+      perform(operation, arguments)
+    }, suite)
+  }
+
+  calls = ["echo", "hoard", "spin", "divide"].map(name => meter.counts[name])
+  Console.print("{checked}\ncalls: {calls}")
+  "{checked}".ends_with("\n4 still failing") and calls == [2, 2, 2, 11]
+}
+
 fn main() -> u8 {
   var interface = Interface<Int>.new(tasks.Limits { cpu: :total(300ms), memory: 8 << 20 })
   interface.add_operation("next", ["number"], "number")
@@ -48,7 +73,7 @@ fn main() -> u8 {
     ("hoard", :out_of_memory, 2),
     ("spin", :out_of_time, 3),
     ("divide", :panicked, 4),
-  ]
+  ] and rechecks_briefly(interface, Suite.from_report(Report { ..report, tests: [] }))
 
   if is_right and report.tallies.map((_, tally) => tally.runaways) == [0, 2, 2, 0, 2] {
     0
