@@ -113,6 +113,8 @@ spec fn departs(rerun: Run, recorded: [Text], regression: Regression) -> Bool {
 }
 
 internal fn can_take<Value: Copy + Owned + Shown>(interface: Interface<Value>, step: Step) -> Bool {
+  claim result == is_listed(interface, step)
+
   interface.operations.get(step.operation.name) == step.operation
     and step.arguments.all(source => match source {
       :seed(seed) => interface.seeds.has(seed)

@@ -74,6 +74,9 @@ internal fn recheck_entry<Value: Copy + Owned + Shown, E: Copy>(
   recipe = entry.recipe()
   var outdated_steps = List<Size>()
   for at, step in recipe.steps {
+    invariant outdated_steps.is_empty()
+      == every earlier in recipe.steps[..at] { is_listed(interface, earlier) }
+
     if not can_take(interface, step) { outdated_steps.push(at) }
   }
 
