@@ -230,6 +230,7 @@ test "a recheck in which everything passes is one line" {
 
   empty = recheck_with(Suite { entries: [] }, [])
   expect "{empty}" == "0 passed" and empty.is_clean()
+  expect "{recheck_with(Suite.from_tests([arithmetic_test([], [])]), [])}" == "1 passed"
 }
 
 fn arithmetic_test(lines: [Str], results: [Text]) -> RegressionTest {
