@@ -141,15 +141,9 @@ pub fn Rechecked.verdict(self) -> Verdict {
   }
 
   if rerun.ending is :faulty(_) { return :broken }
-
-  differing = differing_steps(@entry, rerun)
-  if not differing.is_empty() {
-    prove differs(@entry, rerun, differing[0])
-    return :changed
-  }
+  if not differing_steps(@entry, rerun).is_empty() { return :changed }
 
   prove not differs(@entry, rerun, rerun.results.size)
-  prove not differs(@entry, rerun, @entry.results().size)
   if @entry is :failure(_) { :fixed } else { :passed }
 }
 
