@@ -53,7 +53,10 @@ fn Library.interface(self, unlisted: [Text] = []) -> Interface<Token> {
   }
 
   for token in @tokens() { interface.add_seeds(token.color.name, [token]) }
-  for check in ["a", "b"] { interface.add_check(check, is_unspoiled(_, check)) }
+  for check in ["a", "b"] {
+    if not unlisted.has(check) { interface.add_check(check, is_unspoiled(_, check)) }
+  }
+
   interface
 }
 
@@ -339,7 +342,13 @@ test "a search gives the same report each time" (library: Library) {
 type Fate = kept | also_kept | rewritten | rejecting | unlisted
 
 // A later version of a library, and the operations that its maintainer then accepts.
-data Version { fates: [Fate; 5], salt: u16, loses_seed: Bool, is_named: [Bool; 5] }
+data Version {
+  fates: [Fate; 5],
+  salt: u16,
+  loses_seed: Bool,
+  loses_check: Bool,
+  is_named: [Bool; 5],
+}
 
 data Changed { library: Library, version: Version }
 
@@ -361,8 +370,10 @@ fn names_where(flags: [Bool]) -> List<Text> {
   names
 }
 
+// Only the check "b" is ever lost, since "a" still catches every spoiled value.
 fn Changed.unlisted(self) -> List<Text> {
-  names_where(@version.fates.map(fate => fate is :unlisted))
+  operations = names_where(@version.fates.map(fate => fate is :unlisted))
+  if @version.loses_check { operations + ["b"] } else { operations }
 }
 
 fn Changed.seeded(self) -> Library {
@@ -392,7 +403,9 @@ fn Changed.judge(self, entry: Entry) -> Judgment {
 
   var blamed = Set.of(outdated.map(step => copy step.operation.name))
   if entry is :failure(failure) { blamed.add(failure.operation()) }
-  if not outdated.is_empty() {
+  lost_its_check =
+    @version.loses_check and entry is :failure(failure) and failure.fault == :check("b")
+  if lost_its_check or not outdated.is_empty() {
     return Judgment { verdict: :outdated, blamed, results: [], calls: 0 }
   }
 

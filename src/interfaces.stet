@@ -66,8 +66,12 @@ pub fn Interface.add_seeds(edit self, kind: Str, values: [Value]) fails Duplicat
 // true for a call that it has nothing to say about.
 pub fn Interface.add_check(edit self, name: Str, take holds: fn(Call<Value>) -> Bool)
     fails Duplicate {
-  if @checks.any(check => check.name == name) { fail :check(name) }
+  if @has_check(name) { fail :check(name) }
   @checks.push(Check { name, holds })
+}
+
+internal fn Interface.has_check(self, name: Str) -> Bool {
+  @checks.any(check => check.name == name)
 }
 
 // Whether these are the very seeds and earlier results that a step names, in its order.

@@ -91,6 +91,49 @@ test "a failure that has its fault is still failing, even after a step that diff
   checked =
     recheck_with(saved(later_panics: 11), [("double", :returned(6)), ("next", :returned(5))])
   expect checked.verdicts()[4] == :still_failing
+  expect Recheck { entries: checked.entries[4..] }.is_clean()
+}
+
+// A suite of one failure, in which `add(2, 2)` had this fault.
+fn failed_sum(fault: Fault) -> Suite {
+  recipe = json.encode(recipe_of(["add 1 1", "add v0 v0"]))
+  failure = `{"recipe":` + recipe + `,"results":["2"],"fault":` + json.encode(fault) + "}"
+  json.decode<Suite>(`{"entries":[{"failure":` + failure + "}]}")
+}
+
+test "a failure that's still failing is clean, even with a second fault" {
+  var interface = arithmetic([1])
+  interface.add_check("small", is_below(_, 3))
+  interface.add_check("not 4", avoids(_, 4))
+  checked = discoverer.recheck(interface, calculate, failed_sum(:check("small")))
+  expect checked.verdicts() == [:still_failing] and checked.is_clean()
+  expect checked.entries[0].faults() == [:check("not 4"), :check("small")]
+}
+
+test "a failure is outdated just when its fault names a check that isn't listed" {
+  var interface = arithmetic([1])
+  interface.add_check("listed", is_below(_, 10))
+  (fault, verdict) = each(
+    (Fault.check("gone"), Verdict.outdated),
+    (:runaway_check("gone"), :outdated),
+    (:check("listed"), :fixed),
+    (:runaway_check("listed"), :fixed),
+    (:failed("gone"), :fixed),
+  )
+
+  checked = recheck_with(failed_sum(fault), [("add", :returned(2))], interface)
+  expect checked.verdicts() == [verdict] and checked.blame() == ["add"]
+  expect Calls.counts.is_empty() == (verdict is :outdated)
+}
+
+test "a recheck says that a failure's check has gone" {
+  expect "{discoverer.recheck(arithmetic([1]), calculate, failed_sum(:check("small")))}" == """
+    1 outdated, blaming add:
+      v0 = add(1, 1)  // returned 2, and now isn't run
+      v1 = add(v0, v0)  // had a fault (breaks the check "small"), and now isn't run
+      the interface no longer lists that check
+    1 outdated
+    """
 }
 
 // Rechecks with a square that returns 5, then 6, then 7, and so on.

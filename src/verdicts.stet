@@ -28,6 +28,7 @@ pub type Rechecked {
   // The first run, and then a later one if that disagreed with it. An outdated entry has none.
   pub readonly runs: List<Run>,
   outdated_steps: List<Size> = [],
+  lacks_check: Bool = false,
 }
   claim every rerun in @runs { is_run_of(rerun, @entry.recipe()) }
 
@@ -41,10 +42,20 @@ pub spec fn Rechecked.was_observed<Value: Copy + Owned + Shown>(
   self,
   interface: Interface<Value>,
 ) -> Bool {
-  @runs.is_empty() == (any step in @entry.recipe().steps { not is_listed(interface, step) })
-    and every rerun in @runs {
-      any run<Value>(_, recipe) returned seen { recipe == @entry.recipe() and seen == rerun }
-    }
+  @runs.is_empty() == is_outdated(interface, @entry) and every rerun in @runs {
+    any run<Value>(_, recipe) returned seen { recipe == @entry.recipe() and seen == rerun }
+  }
+}
+
+// Whether the interface lacks one of an entry's seeds or operations, or the check that it failed.
+spec fn is_outdated<Value: Copy + Owned + Shown>(
+  interface: Interface<Value>,
+  entry: Entry,
+) -> Bool {
+  (any step in entry.recipe().steps { not is_listed(interface, step) })
+    or (entry is :failure(failure)
+      and failure.fault is :check(name) | :runaway_check(name)
+      and every check in interface.checks { check.name != name })
 }
 
 // A coin toss repeats ten times in one try of 1,024. Each run that runs away is slow.
@@ -80,7 +91,12 @@ internal fn recheck_entry<Value: Copy + Owned + Shown, E: Copy>(
     if not can_take(interface, step) { outdated_steps.push(at) }
   }
 
-  if not outdated_steps.is_empty() { return Rechecked { entry, runs: [], outdated_steps } }
+  lacks_check = entry is :failure(failure)
+    and failure.fault is :check(name) | :runaway_check(name)
+    and not interface.has_check(name)
+  if lacks_check or not outdated_steps.is_empty() {
+    return Rechecked { entry, runs: [], outdated_steps, lacks_check }
+  }
 
   first = run(interface, recipe, perform)
   if entry is :failure(_) or first != entry.recorded() {
@@ -278,7 +294,8 @@ fn differing_steps(entry: Entry, rerun: Run) -> List<Size> {
 pub Rechecked is Shown {
   fn text(self) -> Text {
     if @runs.is_empty() {
-      return listing(@entry, at => if @outdated_steps.has(at) { :outdated } else { none })
+      steps = listing(@entry, at => if @outdated_steps.has(at) { :outdated } else { none })
+      return if @lacks_check { "{steps}\nthe interface no longer lists that check" } else { steps }
     }
 
     @runs.map(rerun => listing(@entry, at => step_in(rerun, at))).join("\nand in a later run:\n")
