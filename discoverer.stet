@@ -9,6 +9,7 @@ import ./src/interfaces
 import ./src/rechecks
 import ./src/recipes
 import ./src/regressions
+import ./src/rejections
 import ./src/reports
 import ./src/runs
 import ./src/schedules
@@ -34,6 +35,7 @@ pub type Step = recipes.Step
 pub type Change = regressions.Change
 pub type Regression = regressions.Regression
 pub type RegressionTest = regressions.RegressionTest
+pub type RejectionTest = rejections.RejectionTest
 
 pub type Flake = reports.Flake
 pub type Options = searches.Options
@@ -43,7 +45,6 @@ pub type Tally = schedules.Tally
 pub type Unsupplied = reports.Unsupplied
 
 pub type Entry = suites.Entry
-pub type RejectionTest = suites.RejectionTest
 pub type Suite = suites.Suite
 
 pub type Ending = runs.Ending

@@ -5,12 +5,9 @@ import json { Json }
 import ./failures { Failure }
 import ./recipes { Recipe }
 import ./regressions { RegressionTest }
+import ./rejections { RejectionTest }
 import ./reports { Report }
 import ./runs { Run }
-
-// A test that passes while its last step is rejected, and the steps before that give `results`.
-pub data RejectionTest { recipe: Recipe, results: List<Text> }
-  where results.size + 1 == recipe.steps.size, "needs one result for each step but the last"
 
 pub type Entry = test(RegressionTest) | rejection(RejectionTest) | failure(Failure)
 

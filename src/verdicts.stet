@@ -4,8 +4,9 @@ import ./calls { Fault, Interrupted, Outcome }
 import ./interfaces { Interface }
 import ./recipes { Recipe, legible }
 import ./regressions { Change, RegressionTest, can_take, is_listed }
+import ./rejections { RejectionTest }
 import ./runs { Run, run }
-import ./suites { Entry, RejectionTest }
+import ./suites { Entry }
 
 // An entry gets the first of these that fits.
 pub table Verdict | is_clean: Bool {
