@@ -63,6 +63,7 @@ test "the defaults are those in README.md" {
     max_value_size: 16 * 1024,
     max_runaways: 3,
     tests_per_operation: 20,
+    rejections_per_operation: 3,
     random_seed: 0,
   }
 }

@@ -5,6 +5,7 @@ import random { Rng }
 import ./calls { Product }
 import ./recipes { Kind, Operation, Recipe, Seed, Source, Step, gives, is_supplied }
 import ./regressions { RegressionTest }
+import ./rejections { Rejection, RejectionTest }
 
 // How often a call shares a value between its arguments, as remove(add(set, x), x) does. Separate
 // draws from a large pool would almost never do that.
@@ -117,9 +118,26 @@ internal fn Pool.test_of<Value: Owned + Shown>(
 ) -> RegressionTest {
   proved require is_supplied(step, @history.steps, @history.steps.size)
 
-  var results = @history.needed_by(step.arguments).map(at => "{@results[at]}")
+  var results = @results_before(step)
   results.push(result)
   RegressionTest { recipe: @history.leading_to(step), results }
+}
+
+// Does the same for a call that was rejected.
+internal fn Pool.rejection_of<Value: Owned + Shown>(self, step: Step) -> Rejection {
+  proved require is_supplied(step, @history.steps, @history.steps.size)
+
+  recorded = RejectionTest { recipe: @history.leading_to(step), results: @results_before(step) }
+  arguments = step.arguments.map(source => match source {
+    :seed(seed) => copy seed.text
+    :result(at) => "{@results[at]}"
+  })
+
+  Rejection { recorded, arguments }
+}
+
+fn Pool.results_before<Value: Owned + Shown>(self, step: Step) -> List<Text> {
+  @history.needed_by(step.arguments).map(at => "{@results[at]}")
 }
 
 // Counts the steps in a call's recipe, including the call itself.

@@ -53,6 +53,10 @@ internal fn Recipe.first_steps(self, count: Size) -> Recipe { Recipe { steps: @s
 
 internal fn Recipe.last_operation(self) -> Str { @steps[@steps.size - 1].operation.name }
 
+internal fn Recipe.calls_any(self, operations: Set<Text>) -> Bool {
+  @steps.any(step => operations.has(step.operation.name))
+}
+
 // Returns the positions of the steps that it takes to make these arguments, in order.
 internal fn Recipe.needed_by(self, arguments: [Source]) -> List<Size> {
   claim result.size <= @steps.size

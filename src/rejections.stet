@@ -1,10 +1,20 @@
 // Rejection tests, and the choice of which rejected calls become those.
 
 import ./recipes { Recipe }
+import ./runs { Run }
 
 // A test that passes while its last step is rejected, and the steps before that give `results`.
 pub data RejectionTest { recipe: Recipe, results: List<Text> }
   where results.size + 1 == recipe.steps.size, "needs one result for each step but the last"
+
+// Returns the position of the first step that did something else in a run, if any did.
+internal fn RejectionTest.first_change(self, rerun: Run) -> Size? {
+  for at, text in @results {
+    if rerun.results.get(at) != text { return at }
+  }
+
+  if rerun.ending is :rejected { none } else { @results.size }
+}
 
 // `arguments` is how the values that its last step was given print.
 internal data Rejection { recorded: RejectionTest, arguments: List<Text> }

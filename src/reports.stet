@@ -5,12 +5,15 @@ import ./failures { Failure }
 import ./interfaces { Interface }
 import ./recipes { Kind, Operation, Recipe }
 import ./regressions { RegressionTest }
+import ./rejections { RejectionTest }
 import ./schedules { Tally }
 
 pub data Report {
   // One for each operation and fault, shortest first.
   failures: List<Failure>,
   tests: List<RegressionTest>,
+  // In the interface's order of operations, and shortest first for each.
+  rejection_tests: List<RejectionTest> = [],
   flakes: List<Flake>,
   unsupplied: List<Unsupplied>,
   // One for each operation, by its name.
@@ -41,14 +44,28 @@ internal fn without_flaky(
   claim avoid_flakes(result, flakes)
   claim every saved in result { (old tests).has(saved) }
 
+  flaky = flaky_operations(flakes)
+  tests.retain(saved => not saved.recipe.calls_any(flaky))
+  tests
+}
+
+internal fn rejections_without_flaky(
+  take tests: List<RejectionTest>,
+  flakes: [Flake],
+) -> List<RejectionTest> {
+  flaky = flaky_operations(flakes)
+  tests.retain(saved => not saved.recipe.calls_any(flaky))
+  tests
+}
+
+fn flaky_operations(flakes: [Flake]) -> Set<Text> {
   var flaky = Set<Text>()
   for flake in flakes {
     if flake.fault is some(fault) and fault.is_runaway() { continue }
     if flake.recipe.steps.last() is some(step) { flaky.add(step.operation.name) }
   }
 
-  tests.retain(saved => not saved.recipe.steps.any(step => flaky.has(step.operation.name)))
-  tests
+  flaky
 }
 
 // An operation that needs kinds of which there was no seed, and which no call that passed gave.
@@ -101,6 +118,10 @@ pub Report is Shown {
     }
 
     lines.push(@tests.size.with_noun("regression test", "regression tests"))
+    if not @rejection_tests.is_empty() {
+      lines.push(@rejection_tests.size.with_noun("rejection test", "rejection tests"))
+    }
+
     lines.join("\n")
   }
 }

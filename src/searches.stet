@@ -9,7 +9,11 @@ import ./interfaces { Interface }
 import ./pools { Pool }
 import ./recipes { Kind, Operation, Source, Step, is_supplied }
 import ./regressions { RegressionTest, find_regression, was_confirmed }
-import ./reports { Flake, Report, Unsupplied, avoid_flakes, without_flaky }
+import ./rejections { RejectionTest, Rejections }
+import ./reports {
+  Flake, Report, Unsupplied, avoid_flakes, rejections_without_flaky, without_flaky,
+}
+import ./runs { run }
 import ./schedules { Progress, Tally, pick }
 import ./shortlists { Shortlist }
 
@@ -31,6 +35,7 @@ pub data Options {
   max_runaways: Positive = 3,
 
   tests_per_operation: Size = 20,
+  rejections_per_operation: Size = 3,
   random_seed: Int = 0,
 }
 
@@ -41,13 +46,15 @@ const draws_per_turn = 8
 // time in 1,024.
 const repeats_to_confirm = 10
 
-// `progress`, `shortlists`, `ready` and `tried` know an operation by its position in `operations`.
+// `progress`, `shortlists`, `rejections`, `ready` and `tried` know an operation by its position in
+// `operations`.
 type Search<Value: Copy + Owned + Shown> {
   interface: read Interface<Value>,
   options: Options,
   operations: List<Operation>,
   progress: List<Progress>,
   shortlists: List<Shortlist>,
+  rejections: List<Rejections>,
   pool: Pool<Value>,
   rng: Rng,
   ready: List<Size> = [],
@@ -85,6 +92,10 @@ pub fn discover<Value: Copy + Owned + Shown, E: Copy>(
     operations: interface.operations.values(),
     progress: List.filled(interface.operations.size, Progress {}),
     shortlists: List.filled(interface.operations.size, Shortlist.new(options.tests_per_operation)),
+    rejections: List.filled(
+      interface.operations.size,
+      Rejections.new(options.rejections_per_operation),
+    ),
     pool: Pool<Value>.new(interface.seeds.keys()),
     rng: random.new(options.random_seed),
   }
@@ -100,7 +111,8 @@ pub fn discover<Value: Copy + Owned + Shown, E: Copy>(
   }
 
   tests = search.confirm_tests(perform)
-  search.report(tests)
+  rejection_tests = search.confirm_rejections(perform)
+  search.report(tests, rejection_tests)
 }
 
 // Whether the pool has just the kinds of the seeds, and of the operations that have passed.
@@ -138,7 +150,7 @@ fn Search.take_turn<Value: Copy + Owned + Shown, E: Copy>(
   @progress[chosen].record(attempted)
   match take attempted {
     :passed(product) => @keep(chosen, step, product)
-    :rejected => {}
+    :rejected => @rejections[chosen].offer(@pool.length_of(step), () => @pool.rejection_of(step))
     :faulty(faults) => {
       for fault in faults {
         invariant @findings.adds_only_reportable(@interface, old @findings)
@@ -240,6 +252,37 @@ fn Search.passes<Value: Copy + Owned + Shown, E: Copy>(
   true
 }
 
+// Returns the shortlisted rejection tests that keep doing as they record.
+fn Search.confirm_rejections<Value: Copy + Owned + Shown, E: Copy>(
+  edit self,
+  perform: concurrent fn(Str, [Value]) -> Outcome<Value> fails E,
+) -> List<RejectionTest> fails E | Interrupted {
+  var tests = List<RejectionTest>()
+  for candidate in take @rejections.flat_map(rejections => rejections.candidates) {
+    if @keeps_rejecting(candidate.recorded, perform) { tests.push(candidate.recorded) }
+  }
+
+  tests
+}
+
+// Runs a rejection test, and notes a flake if any run doesn't pass. Each test has repeats of its
+// own, since a call that's rejected by chance may be beside others that always are.
+fn Search.keeps_rejecting<Value: Copy + Owned + Shown, E: Copy>(
+  edit self,
+  saved: RejectionTest,
+  perform: concurrent fn(Str, [Value]) -> Outcome<Value> fails E,
+) -> Bool fails E | Interrupted {
+  for _ in 0..repeats_to_confirm {
+    rerun = run(@interface, saved.recipe, perform)
+    at = saved.first_change(rerun) else continue
+    fault = if at == rerun.results.size { rerun.faults().first() } else { none }
+    @findings.note_flake(Flake { recipe: saved.recipe.leading_to(saved.recipe.steps[at]), fault })
+    return false
+  }
+
+  true
+}
+
 fn Search.is_retired(self, at: Size) -> Bool {
   @progress[at].tally.runaways >= @options.max_runaways
 }
@@ -251,7 +294,11 @@ fn Search.update_ready(edit self) {
   }
 }
 
-fn Search.report(self, take tests: List<RegressionTest>) -> Report {
+fn Search.report(
+  self,
+  take tests: List<RegressionTest>,
+  take rejection_tests: List<RejectionTest>,
+) -> Report {
   claim every failure in result.failures {
     any _, stored in @findings.failures { stored == failure }
   }
@@ -288,5 +335,12 @@ fn Search.report(self, take tests: List<RegressionTest>) -> Report {
 
   failures = @findings.failures.values().sorted_by(failure => failure.recipe.steps.size)
   flakes = @findings.flakes.values()
-  Report { failures, tests: without_flaky(tests, flakes), flakes, unsupplied, tallies }
+  Report {
+    failures,
+    tests: without_flaky(tests, flakes),
+    rejection_tests: rejections_without_flaky(rejection_tests, flakes),
+    flakes,
+    unsupplied,
+    tallies,
+  }
 }

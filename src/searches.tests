@@ -271,9 +271,9 @@ test "no call is made twice, and each is in its operation's tally" with Calls = 
   })
 
   // 12 / 1 is one failed call, and it's run ten more times for each of the two checks that it
-  // breaks.
+  // breaks. So is each of the three rejection tests.
   expect report.tallies["divide"] == Tally { passed: 11, rejected: 4, failed: 1 }
-  expect Calls.count == 4 * 4 + 2 * 10
+  expect Calls.count == 4 * 4 + 2 * 10 + 3 * 10
 }
 
 test "the regression tests include a rare result" {

@@ -1,0 +1,136 @@
+// Tries rejection tests on a small library, each of whose operations refuses something.
+
+import discoverer { Call, Entry, Interface, Options, Outcome, Report, Tally }
+
+fn describe(seeds: [Int] = [-1, 0, 4]) -> Interface<Int> {
+  var interface = Interface<Int>.new()
+  interface.add_seeds("number", seeds)
+  interface.add_operation("root", ["number"], "side")
+  interface.add_operation("invert", ["side"], "ratio")
+  interface
+}
+
+fn original(operation: Str, arguments: [Int]) -> Outcome<Int> {
+  match (operation, arguments) {
+    ("root", [number]) => if number < 0 { :rejected } else { :returned(number.isqrt()) }
+    ("invert", [side]) => if side == 0 { :rejected } else { :returned(100 / side) }
+    ("negate", [number]) => :returned(-number)
+    else => :failed("no such call")
+  }
+}
+
+fn listings(report: Report) -> List<Text> {
+  report.rejection_tests.map(saved => saved.recipe.listing(saved.results))
+}
+
+const negative_root = "v0 = root(-1)"
+const inverted_zero = "v0 = root(0)  // 0\nv1 = invert(v0)"
+
+const plain_report = """
+  root: 2 passed, 1 rejected, 0 failed
+  invert: 1 passed, 1 rejected, 0 failed
+  3 regression tests
+  """
+
+test "a report has a test of each rejected call, and ends by counting them" {
+  report = discoverer.discover(describe(), original)
+  expect "{report}" == "{plain_report}\n2 rejection tests"
+  expect listings(report) == [negative_root, inverted_zero]
+}
+
+test "with the option at 0, a report says nothing of rejection tests" {
+  report = discoverer.discover(describe(), original, Options { rejections_per_operation: 0 })
+  expect "{report}" == plain_report and report.rejection_tests.is_empty()
+}
+
+test "an operation that's always rejected gets as many tests as the option allows" {
+  (options, count, last_line) = each(
+    (Options {}, 3, "3 rejection tests"),
+    (Options { rejections_per_operation: 10 }, 5, "5 rejection tests"),
+    (Options { rejections_per_operation: 1 }, 1, "1 rejection test"),
+  )
+
+  seeds = [-5, -4, -3, -2, -1]
+  report = discoverer.discover(describe(seeds), original, options)
+  expect "{report}".ends_with(
+    "invert: never supplied, for lack of side\n0 regression tests\n{last_line}"
+  )
+  expect Set.of(listings(report)).size == count
+  expect listings(report).all(listing => seeds.any(seed => listing == "v0 = root({seed})"))
+}
+
+test "rejection tests are in the order of their operations, and the shortest are preferred" {
+  var interface = describe()
+  interface.add_operation("negate", ["number"], "number")
+  expect listings(discoverer.discover(interface, original))
+    == [negative_root, "v0 = negate(4)  // -4\nv1 = root(v0)", inverted_zero]
+
+  options = Options { turns: 500, rejections_per_operation: 1, random_seed: each(0..20) }
+  expect listings(discoverer.discover(interface, original, options))
+    == [negative_root, inverted_zero]
+}
+
+port Calls {
+  // Counts a call, and says how many times it has now been made.
+  count(call: Str) -> Int
+}
+
+shared type CallCounts { counts: Map<Text, Int> = Map() }
+
+CallCounts is Calls {
+  fn count(edit self, call: Str) -> Int {
+    @counts.increment(call)
+    @counts[call]
+  }
+}
+
+with Calls = CallCounts {}
+
+// Searches a library in which one call, such as "root(0)", does something else on one occasion.
+fn search_with_lapse(lapsing: Str, occasion: Int, lapse: Outcome<Int>, options: Options) -> Report {
+  discoverer.discover(describe(), (operation, arguments) => {
+    call = "{operation}({arguments[0]})"
+    if Calls.count(call) == occasion and call == lapsing {
+      lapse
+    } else {
+      original(operation, arguments)
+    }
+  }, options)
+}
+
+test "a rejection has to repeat ten times, or it's a flake and its operation is in no test" {
+  occasion = each(2..=12)
+  (lapse, trouble) = each(
+    (Outcome<Int>.returned(0), "varies from run to run"),
+    (:failed("bad"), `sometimes fails with "bad"`),
+  )
+
+  report = search_with_lapse("invert(0)", occasion, lapse, Options { turns: 100 })
+  expect report.tallies["invert"] == Tally { passed: 1, rejected: 1 }
+  expect Calls.counts["invert(0)"] == min(occasion, 11)
+  if occasion <= 11 {
+    expect report.flakes.map(flake => "{flake}")
+      == ["this {trouble}:\n  v0 = root(0)\n  v1 = invert(v0)"]
+    expect listings(report) == [negative_root] and report.tests.size == 2
+  } else {
+    expect report.flakes.is_empty() and listings(report) == [negative_root, inverted_zero]
+  }
+}
+
+test "a step before a rejection has to repeat too, and the flake ends with it" {
+  (lapse, trouble) = each(
+    (Outcome<Int>.returned(1), "varies from run to run"),
+    (:rejected, "varies from run to run"),
+    (:failed("bad"), `sometimes fails with "bad"`),
+  )
+
+  options = Options { turns: 100, tests_per_operation: 0 }
+  report = search_with_lapse("root(0)", each(2, 11), lapse, options)
+  expect report.flakes.map(flake => "{flake}") == ["this {trouble}:\n  v0 = root(0)"]
+  expect report.rejection_tests.is_empty()
+}
+
+test "no rejection test calls an operation whose results vary on other arguments" {
+  report = search_with_lapse("invert(2)", 2, :returned(0), Options { turns: 100 })
+  expect report.flakes.size == 1 and listings(report) == [negative_root]
+}
