@@ -16,10 +16,11 @@ pub data Suite { entries: List<Entry> }
 pub Entry is Json
 pub Suite is Json
 
-// Makes a suite of a report's tests, and then its failures.
+// Makes a suite of a report's tests, then its rejection tests, and then its failures.
 pub fn Suite.from_report(report: Report) -> Suite {
+  rejections = report.rejection_tests.map(saved => Entry.rejection(saved))
   failures = report.failures.map(failure => Entry.failure(failure))
-  Suite { entries: Suite.from_tests(report.tests).entries + failures }
+  Suite { entries: Suite.from_tests(report.tests).entries + rejections + failures }
 }
 
 pub fn Suite.from_tests(tests: [RegressionTest]) -> Suite {
