@@ -288,6 +288,41 @@ test "each operation in the tests was repeated ten times, with no more runs than
   expect calls.values().sum() - searching.values().sum() <= names.size + extra_runs * longest
 }
 
+// Returns a search's report, and its calls in order.
+fn Library.logged(self, rejections_per_operation: Size) -> (Report, List<Text>) {
+  var log = CallLog {}
+  options = Options { turns: 60, rejections_per_operation, random_seed: @salt }
+  report = with Meter = edit log {
+    discover(@interface(), (operation, arguments) => {
+      Meter.count("{operation}{arguments}")
+      @perform(operation, arguments)
+    }, options)
+  }
+
+  (report, log.calls)
+}
+
+shared type CallLog { calls: List<Text> = [] }
+
+CallLog is Meter {
+  fn count(edit self, call: Str) { @calls.push(call) }
+}
+
+test "rejection tests change nothing else, and only add their own ten runs after the other calls" (
+  library: Library,
+) {
+  (plain, plain_calls) = library.logged(0)
+  (report, calls) = library.logged(each(1, 3, 100))
+  expect Report { ..report, rejection_tests: [] } == plain
+  expect calls.first_items(plain_calls.size) == plain_calls
+  expect calls.size - plain_calls.size
+    == 10 * report.rejection_tests.sum(saved => saved.recipe.steps.size)
+
+  tested =
+    report.rejection_tests.map(saved => saved.recipe.steps[saved.results.size].operation.name)
+  for name, tally in report.tallies { expect tested.has(name) == (tally.rejected > 0) }
+}
+
 // Finds the first step of a test for which this library doesn't give the recorded result.
 fn Library.first_change(self, saved: RegressionTest) -> Regression? {
   for at, recorded in saved.results {
