@@ -73,7 +73,12 @@ pub fn discover<Value: Copy + Owned + Shown, E: Copy>(
     every saved in result.tests { regressions.was_confirmed<Value>(saved) }
   }
 
-  claim if succeeds { reports.avoid_flakes(result.tests, result.flakes) }
+  // Every rejection test was seen to give its results and then be rejected.
+  claim if succeeds {
+    every saved in result.rejection_tests { rejections.was_rejected<Value>(saved) }
+  }
+
+  claim if succeeds { result.avoids_its_flakes() }
   claim if succeeds { result.lists_unsupplied(interface) }
 
   searches.discover(interface, options, perform)

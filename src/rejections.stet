@@ -1,19 +1,28 @@
 // Rejection tests, and the choice of which rejected calls become those.
 
 import ./recipes { Recipe }
-import ./runs { Run }
+import ./runs { Run, run }
 
 // A test that passes while its last step is rejected, and the steps before that give `results`.
 pub data RejectionTest { recipe: Recipe, results: List<Text> }
   where results.size + 1 == recipe.steps.size, "needs one result for each step but the last"
 
+// Whether a run of this test's recipe gave its recorded results, and then was rejected.
+pub spec fn was_rejected<Value: Copy + Owned + Shown>(saved: RejectionTest) -> Bool {
+  any run<Value>(_, recipe) returned rerun {
+    recipe == saved.recipe and rerun.results == saved.results and rerun.ending is :rejected
+  }
+}
+
 // Returns the position of the first step that did something else in a run, if any did.
 internal fn RejectionTest.first_change(self, rerun: Run) -> Size? {
+  if rerun.results == @results and rerun.ending is :rejected { return none }
+
   for at, text in @results {
     if rerun.results.get(at) != text { return at }
   }
 
-  if rerun.ending is :rejected { none } else { @results.size }
+  @results.size
 }
 
 // `arguments` is how the values that its last step was given print.

@@ -24,16 +24,21 @@ pub data Report {
 // `fault` is what its last step had in one of the two runs, or none if it had none in either.
 pub data Flake { recipe: Recipe, fault: Fault? }
 
-// Whether no test calls an operation that a flake ends with. A call that's near a limit may land on
-// either side of it, so a flake that ran away doesn't count against its operation.
-pub spec fn avoid_flakes(tests: [RegressionTest], flakes: [Flake]) -> Bool {
+// Whether a recipe calls no operation that a flake ends with. A call that's near a limit may land
+// on either side of it, so a flake that ran away doesn't count against its operation.
+pub spec fn avoids_flakes(recipe: Recipe, flakes: [Flake]) -> Bool {
   every flake in flakes {
-    flake.fault is some(:out_of_time | :out_of_memory | :runaway_check(_)) or every saved in tests {
-      every step in saved.recipe.steps {
+    flake.fault is some(:out_of_time | :out_of_memory | :runaway_check(_))
+      or every step in recipe.steps {
         step.operation.name != flake.recipe.steps.last()?.operation.name
       }
-    }
   }
+}
+
+// Whether no test of either kind calls a flaky operation.
+pub spec fn Report.avoids_its_flakes(self) -> Bool {
+  (every saved in @tests { avoids_flakes(saved.recipe, @flakes) })
+    and every saved in @rejection_tests { avoids_flakes(saved.recipe, @flakes) }
 }
 
 // Leaves out the tests that call a flaky operation, since those may only have passed by luck.
@@ -41,8 +46,9 @@ internal fn without_flaky(
   take tests: List<RegressionTest>,
   flakes: [Flake],
 ) -> List<RegressionTest> {
-  claim avoid_flakes(result, flakes)
-  claim every saved in result { (old tests).has(saved) }
+  claim every saved in result {
+    (old tests).has(saved) and avoids_flakes(saved.recipe, flakes)
+  }
 
   flaky = flaky_operations(flakes)
   tests.retain(saved => not saved.recipe.calls_any(flaky))
@@ -53,6 +59,10 @@ internal fn rejections_without_flaky(
   take tests: List<RejectionTest>,
   flakes: [Flake],
 ) -> List<RejectionTest> {
+  claim every saved in result {
+    (old tests).has(saved) and avoids_flakes(saved.recipe, flakes)
+  }
+
   flaky = flaky_operations(flakes)
   tests.retain(saved => not saved.recipe.calls_any(flaky))
   tests

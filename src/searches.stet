@@ -9,10 +9,8 @@ import ./interfaces { Interface }
 import ./pools { Pool }
 import ./recipes { Kind, Operation, Source, Step, is_supplied }
 import ./regressions { RegressionTest, find_regression, was_confirmed }
-import ./rejections { RejectionTest, Rejections }
-import ./reports {
-  Flake, Report, Unsupplied, avoid_flakes, rejections_without_flaky, without_flaky,
-}
+import ./rejections { RejectionTest, Rejections, was_rejected }
+import ./reports { Flake, Report, Unsupplied, rejections_without_flaky, without_flaky }
 import ./runs { run }
 import ./schedules { Progress, Tally, pick }
 import ./shortlists { Shortlist }
@@ -75,7 +73,11 @@ pub fn discover<Value: Copy + Owned + Shown, E: Copy>(
     every saved in result.tests { was_confirmed<Value>(saved) }
   }
 
-  claim if succeeds { avoid_flakes(result.tests, result.flakes) }
+  claim if succeeds {
+    every saved in result.rejection_tests { was_rejected<Value>(saved) }
+  }
+
+  claim if succeeds { result.avoids_its_flakes() }
   claim if succeeds { result.lists_unsupplied(interface) }
 
   // The pool is only offered a call that has just passed, so no other is ever extended.
@@ -257,6 +259,12 @@ fn Search.confirm_rejections<Value: Copy + Owned + Shown, E: Copy>(
   edit self,
   perform: concurrent fn(Str, [Value]) -> Outcome<Value> fails E,
 ) -> List<RejectionTest> fails E | Interrupted {
+  claim if succeeds {
+    every saved in result { was_rejected<Value>(saved) }
+  }
+
+  claim identical(@findings.failures, old @findings.failures)
+
   var tests = List<RejectionTest>()
   for candidate in take @rejections.flat_map(rejections => rejections.candidates) {
     if @keeps_rejecting(candidate.recorded, perform) { tests.push(candidate.recorded) }
@@ -272,7 +280,11 @@ fn Search.keeps_rejecting<Value: Copy + Owned + Shown, E: Copy>(
   saved: RejectionTest,
   perform: concurrent fn(Str, [Value]) -> Outcome<Value> fails E,
 ) -> Bool fails E | Interrupted {
-  for _ in 0..repeats_to_confirm {
+  claim if succeeds and result { was_rejected<Value>(saved) }
+
+  for repeats in 0..repeats_to_confirm {
+    invariant repeats == 0 or was_rejected<Value>(saved)
+
     rerun = run(@interface, saved.recipe, perform)
     at = saved.first_change(rerun) else continue
     fault = if at == rerun.results.size { rerun.faults().first() } else { none }
@@ -304,7 +316,8 @@ fn Search.report(
   }
 
   claim every saved in result.tests { (old tests).has(saved) }
-  claim avoid_flakes(result.tests, result.flakes)
+  claim every saved in result.rejection_tests { (old rejection_tests).has(saved) }
+  claim result.avoids_its_flakes()
   claim if @tracks_kinds() { result.lists_unsupplied(@interface) }
 
   var unsupplied = List<Unsupplied>(), tallies = Map<Text, Tally>()

@@ -148,6 +148,13 @@ pub fn Rechecked.verdict(self) -> Verdict {
       and (result is :broken | :still_failing) == (rerun.ending is :faulty(_))
   }
 
+  // A rejection test is never clean unless its last call was made, and was still rejected.
+  claim if @entry is :rejection(saved) and result.is_clean {
+    @runs is [rerun]
+      and rerun.results.size == saved.recipe.steps.size - 1
+      and rerun.ending is :rejected
+  }
+
   if @runs.is_empty() { return :outdated }
   [rerun] = @runs else return :flaky
 
