@@ -37,6 +37,7 @@ None.
 - The search tries no recipe twice, so a small interface gets fewer calls than turns.
 - An operation that had arguments isn't unsupplied, even if it was always rejected or never got a turn. Its tally shows that.
 - For quoting, a space and a digit are the ASCII ones, and a control character is one of Unicode's category Cc. So the line separator U+2028 prints bare.
+- An interface whose `tasks.Limits` sets neither time nor memory gets both defaults.
 - Two operations or checks with one name are refused, and so are two seeds of one kind that print alike.
 - A saved test names a seed by its kind and text. It fails as outdated if that seed or one of its operations has gone, or the operation's kinds have changed.
 - A failure's fault names a check if it broke that check or made it run away. The failure is outdated once no check has that name, so renaming a check outdates it too.

@@ -38,9 +38,13 @@ pub Duplicate is Shown {
 
 pub const default_limits = tasks.Limits { cpu: :total(1s), memory: 256 << 20 }
 
-// The limits apply to each call and to each check, and stop one that runs away.
+// The limits apply to each call and to each check, and stop one that runs away. One that isn't set
+// keeps its default. To lift one, pass `cpu: :total(forever)` or `memory: Int.max_value()`.
 pub fn Interface.new(limits: tasks.Limits = default_limits) -> Interface<Value> {
-  Interface { limits }
+  unset = tasks.Limits {}
+  cpu = if limits.cpu == unset.cpu { default_limits.cpu } else { limits.cpu }
+  memory = if limits.memory == unset.memory { default_limits.memory } else { limits.memory }
+  Interface { limits: tasks.Limits { ..limits, cpu, memory } }
 }
 
 // Lists an operation, with the kinds of its arguments and of its result.
