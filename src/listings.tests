@@ -163,3 +163,40 @@ test "any seed or result can be read back, and prints alike wherever it's shown"
   expect "{report.failures[0]}"
     == "drop fails with \"bad\":\n  {call}  // {printed}\n  v1 = drop(v0)"
 }
+
+test "a reason with a line break stays on its line, and a seed with a comma is one argument" {
+  var interface = Interface<Text>.new()
+  interface.add_operation("join", ["left", "right"], "joined")
+  interface.add_seeds("left", ["a, b"])
+  interface.add_seeds("right", ["c"])
+  report = discoverer.discover(interface, (_, _) => :failed("one\ntwo"))
+  expect "{report}".lines()[..2] == [`join fails with "one\ntwo":`, `  v0 = join("a, b", c)`]
+
+  // This was saved before reasons had escapes.
+  saved = `{"entries":[{"failure":{"recipe":{"steps":[{"operation":`
+    + `{"name":"join","arguments":["left","right"],"result":"joined"},"arguments":[`
+    + `{"seed":{"kind":"left","text":"a, b"}},{"seed":{"kind":"right","text":"c"}}]}]},`
+    + `"results":[],"fault":{"failed":"one\ntwo"}}}]}`
+  expect json.encode(Suite.from_report(report)) == saved
+
+  checked = discoverer.recheck(interface, (_, _) => :failed("one\ntwo"), json.decode<Suite>(saved))
+  expect "{checked}".lines() == [
+    `1 still failing (fails with "one\ntwo"), blaming join:`,
+    `  v0 = join("a, b", c)  // fails with "one\ntwo", as before`,
+    "1 still failing",
+  ]
+}
+
+test "a seed is quoted for a comma outside its brackets, and a result isn't" {
+  (text, printed) = each(
+    ("list([1, 2])", "list([1, 2])"),
+    ("(1, 2)", "(1, 2)"),
+    (`{a: 1, b: 2}`, `{a: 1, b: 2}`),
+    ("[1], [2]", `"[1], [2]"`),
+    ("a, b", `"a, b"`),
+    ("(a, b", `"(a, b"`),
+    ("a), (b", `"a), (b"`),
+  )
+
+  expect "{explore_echo(text).tests[0]}" == "v0 = echo({printed})  // {text}"
+}
