@@ -1,6 +1,9 @@
 // Tries how seeds and results print, in each thing that shows a recipe.
 
-import discoverer { Flake, Interface, Regression, RegressionTest, Report, Suite }
+import discoverer {
+  Call, Duplicate, Fault, Flake, Interface, Outcome, Regression, RegressionTest, Report, Seed,
+  Suite,
+}
 import json
 
 test "a failure's listing tells a seed from a result, and keeps each step on its line" {
@@ -199,4 +202,101 @@ test "a seed is quoted for a comma outside its brackets, and a result isn't" {
   )
 
   expect "{explore_echo(text).tests[0]}" == "v0 = echo({printed})  // {text}"
+}
+
+fn spares_drop(call: Call<Text>) -> Bool { call.operation != "drop" }
+
+// Lists all that a library prints, when one text is its seed, result, reason and check's name.
+fn everything_printed(text: Str) -> List<Text> {
+  var interface = echoes(text)
+  interface.add_operation("drop", ["echo"], "nothing")
+  interface.add_operation("lose", ["echo"], "nothing")
+  interface.add_check(text, spares_drop)
+  report = discoverer.discover(
+    interface,
+    (operation, _) => if operation == "lose" { :failed(text) } else { :returned(text) },
+    discoverer.Options { turns: 30 },
+  )
+
+  var printed: List<Text> = ["{report}"]
+  for outcome in [Outcome<Text>.returned(text), :failed(text), :rejected] {
+    printed.push("{discoverer.recheck(interface, (_, _) => outcome, Suite.from_report(report))}")
+    discoverer.verify(interface, (_, _) => outcome, report.tests[0]) catch e { printed.push("{e}") }
+  }
+
+  for fault in [Fault.check(text), :runaway_check(text), :failed(text)] {
+    printed.push("{Flake { recipe: report.tests[0].recipe, fault }}")
+  }
+
+  printed + ["{Duplicate.check(text)}", "{Duplicate.seed(Seed { kind: "text", text })}"]
+}
+
+test "no seed, result, reason or check's name splits a line" (pieces: Pieces) {
+  printed = everything_printed(pieces.map(piece => piece.text).join(""))
+  expect printed.map(text => text.count("\n"))
+    == everything_printed("x").map(text => text.count("\n"))
+  expect printed.all(text => not text.replace("\n", "").has_controls())
+}
+
+test "any reason or check's name can be read back" (pieces: Pieces) {
+  text = pieces.map(piece => piece.text).join("")
+  for printed in [
+    "{Fault.check(text)}",
+    "{Fault.runaway_check(text)}",
+    "{Fault.failed(text)}",
+    "{Duplicate.check(text)}",
+  ] {
+    first = printed.find('"') else panic("it's in quotes")
+    last = printed.find_last('"') else panic("it's in quotes")
+    expect read_back(printed[first..last + 1]) == text
+  }
+}
+
+// A part of a seed whose brackets are balanced.
+type Term = word | comma | round(List<Term>) | square(List<Term>) | curly(List<Term>)
+
+fn written(terms: [Term]) -> Text {
+  terms
+    .map(term => match term {
+      :word => "a"
+      :comma => ", "
+      :round(inner) => "({written(inner)})"
+      :square(inner) => "[{written(inner)}]"
+      :curly(inner) => "\{{written(inner)}}"
+    })
+    .join("")
+}
+
+// Parts a call's arguments as a person would, at each comma that's outside quotes and brackets.
+fn read_arguments(printed: Str) -> List<Text?> {
+  var arguments = List<Text?>(), start = 0, depth = 0, is_quoted = false
+  for at, byte in printed.bytes {
+    match byte {
+      '"' => is_quoted = not is_quoted
+      '(' | '[' | '{' => depth += 1
+      ')' | ']' | '}' => depth -= 1
+      ',' if depth == 0 and not is_quoted => {
+        arguments.push(read_back(printed[start..at]))
+        start = at + 2
+      }
+      else => {}
+    }
+  }
+
+  arguments.push(read_back(printed[start..]))
+  arguments
+}
+
+test "a call's seeds can be told apart, and are only quoted if they need to be" (
+  left: List<Term>,
+  right: List<Term>,
+) {
+  var interface = Interface<Text>.new()
+  interface.add_operation("join", ["left", "right"], "joined")
+  interface.add_seeds("left", [written(left)])
+  interface.add_seeds("right", [written(right)])
+  report = discoverer.discover(interface, (_, _) => :returned(""), discoverer.Options { turns: 1 })
+  printed = "{report.tests[0].recipe}".trim_prefix("v0 = join(").trim_suffix(")")
+  expect read_arguments(printed) == [some(written(left)), some(written(right))]
+  expect printed.starts_with("\"") == (left.is_empty() or left.has(:comma))
 }
