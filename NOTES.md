@@ -13,7 +13,7 @@ None.
 7. The same library, interface and options give me the same report.
 8. A fault that a turn or trimming meets is in the report, as a failure or a flake of that operation, apart from the limit on reasons.
 9. No test calls an operation that repeated its results fewer than ten times. For a rejection test's last step, the result is the rejection.
-10. No seed or result splits a step's line, and no seed prints as a result's name.
+10. No seed, result, reason or check's name splits a printed line, and no seed prints as a result's name.
 11. Accepting never records a fault as right, or a step that differs in an operation that I didn't name.
 12. A failure is only called fixed if the very call that failed was made again, with arguments that print the same, and had no fault.
 13. An entry that accepting renewed passes until the library changes again.
@@ -37,6 +37,7 @@ None.
 - The search tries no recipe twice, so a small interface gets fewer calls than turns.
 - An operation that had arguments isn't unsupplied, even if it was always rejected or never got a turn. Its tally shows that.
 - For quoting, a space and a digit are the ASCII ones, and a control character is one of Unicode's category Cc. So the line separator U+2028 prints bare.
+- A comma in a seed is only inside brackets if a pair of one shape encloses it, so `(a, b` and `[1, 2)` are quoted.
 - An interface whose `tasks.Limits` sets neither time nor memory gets both defaults.
 - Two operations or checks with one name are refused, and so are two seeds of one kind that print alike.
 - A saved test names a seed by its kind and text. It fails as outdated if that seed or one of its operations has gone, or the operation's kinds have changed.

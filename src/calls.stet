@@ -4,6 +4,7 @@ import json { Json }
 import tasks
 
 import ./interfaces { Call, Interface }
+import ./recipes { quoted }
 
 // What the maintainer's function says about a call.
 // - `rejected`: the library properly refused these arguments, which isn't a bug.
@@ -32,9 +33,9 @@ internal fn Fault.is_runaway(self) -> Bool {
 pub Fault is Shown {
   fn text(self) -> Text {
     match self {
-      :check(name) => "breaks the check \"{name}\""
-      :runaway_check(name) => "makes the check \"{name}\" exceed the interface's limits"
-      :failed(reason) => "fails with \"{reason}\""
+      :check(name) => "breaks the check {quoted(name)}"
+      :runaway_check(name) => "makes the check {quoted(name)} exceed the interface's limits"
+      :failed(reason) => "fails with {quoted(reason)}"
       :panicked => "panics"
       :out_of_time => "runs out of time (the interface's limits.cpu)"
       :out_of_memory => "runs out of memory (the interface's limits.memory)"

@@ -2,7 +2,7 @@
 
 import tasks
 
-import ./recipes { Operation, Seed, Step }
+import ./recipes { Operation, Seed, Step, quoted }
 
 // A call that returned, as a check sees it.
 pub data Call<Value: Copy + Owned + Shown> {
@@ -30,8 +30,8 @@ pub Duplicate is Shown {
   fn text(self) -> Text {
     match self {
       :operation(name) => "two operations are named \"{name}\""
-      :seed(seed) => "two seeds of kind \"{seed.kind}\" print as {seed.text}"
-      :check(name) => "two checks are named \"{name}\""
+      :seed(seed) => "two seeds of kind \"{seed.kind}\" print as {seed.legible()}"
+      :check(name) => "two checks are named {quoted(name)}"
     }
   }
 }
