@@ -1,5 +1,6 @@
 #!/bin/sh
-# When the whole program runs out of memory, the library only gets the blame if it was the cause.
+# When the whole program runs out of memory, the library doesn't get the blame. That goes for a
+# greedy call too, since it never had its whole allowance.
 stet build support/crowded.stet --dev -o tmp/crowded || exit 1
 
 status=0
@@ -11,9 +12,8 @@ expect() {
   fi
 }
 
-for place in call check verify; do
+for place in call check verify hoard; do
   expect $place "the calls were interrupted, because the program as a whole ran out of memory"
 done
 
-expect hoard "hoard runs out of memory (the interface's limits.memory):"
 exit $status
