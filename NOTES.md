@@ -19,6 +19,7 @@ None.
 13. An entry that accepting renewed passes until the library changes again.
 14. A rejection test never passes once its last call is no longer rejected.
 15. `rejections_per_operation` never changes the calls that the turns make, or the tallies.
+16. An operation is never blamed for a limit that its call didn't exceed.
 
 ## Other rules
 - "The same check still fails" means the same check at the same operation. All of an operation's panics count as one check, since a package can't read a panic's message.
@@ -38,6 +39,7 @@ None.
 - An operation that had arguments isn't unsupplied, even if it was always rejected or never got a turn. Its tally shows that.
 - For quoting, a space and a digit are the ASCII ones, and a control character is one of Unicode's category Cc. So the line separator U+2028 prints bare.
 - A comma in a seed is only inside brackets if a pair of one shape encloses it, so `(a, b` and `[1, 2)` are quoted.
+- Whether a call had its whole allowance of memory is measured just after it's stopped. So memory that another task frees at that very moment counts as having been there.
 - An interface whose `tasks.Limits` sets neither time nor memory gets both defaults.
 - Two operations or checks with one name are refused, and so are two seeds of one kind that print alike.
 - A saved test names a seed by its kind and text. It fails as outdated if that seed or one of its operations has gone, or the operation's kinds have changed.

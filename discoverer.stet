@@ -81,7 +81,7 @@ pub fn discover<Value: Copy + Owned + Shown, E: Copy>(
   claim if succeeds { result.avoids_its_flakes() }
   claim if succeeds { result.lists_unsupplied(interface) }
 
-  searches.discover(interface, options, perform)
+  calls.interruptibly(() => searches.discover(interface, options, perform))
 }
 
 // Runs a regression test, and fails with a Regression unless every step gives its recorded result
@@ -91,15 +91,16 @@ pub fn verify<Value: Copy + Owned + Shown, E: Copy>(
   perform: concurrent fn(Str, [Value]) -> Outcome<Value> fails E,
   saved: RegressionTest,
 ) fails E | Interrupted | Regression uses tasks {
-  // It succeeds exactly when its one run of the recipe gives every recorded result.
-  claim succeeds == regressions.was_confirmed<Value>(saved)
+  // Unless it's interrupted, it succeeds exactly when its one run gives every recorded result.
+  claim fails Interrupted(_) or succeeds == regressions.was_confirmed<Value>(saved)
   claim runs.run.calls.size <= 1
 
   claim if fails Regression(regression) {
     regressions.is_first_change<Value>(interface, saved, regression)
   }
 
-  if regressions.find_regression(interface, saved, perform) is some(regression) { fail regression }
+  found = calls.interruptibly(() => regressions.find_regression(interface, saved, perform))
+  if found is some(regression) { fail regression }
 }
 
 // Runs every entry of a suite against the library as it is now, and gives each a verdict.
@@ -110,5 +111,5 @@ pub fn recheck<Value: Copy + Owned + Shown, E: Copy>(
 ) -> Recheck fails E | Interrupted uses tasks {
   claim if succeeds { result.is_of(interface, suite) }
 
-  rechecks.recheck(interface, suite, perform)
+  calls.interruptibly(() => rechecks.recheck(interface, suite, perform))
 }

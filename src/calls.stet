@@ -43,8 +43,8 @@ pub Fault is Shown {
   }
 }
 
-// The caller's task was canceled, or the program is shutting down. Or else a call had no room to
-// run, because the search and the rest of the program held most of the process's memory.
+// The caller's task was canceled, or the program is shutting down. Or else the memory ran out
+// when the program, or a limit around the caller, left less than the interface allows a call.
 pub data Interrupted { is_out_of_memory: Bool = false }
 
 pub Interrupted is Shown {
@@ -134,8 +134,8 @@ fn contain<T: Copy + Owned, E: Copy>(
     return :stopped(match report.reason {
       :panic => :panicked
       :cpu => :out_of_time
-      :memory if report.out_of_shared_memory => fail Interrupted { is_out_of_memory: true }
-      :memory => :out_of_memory
+      :memory if not report.out_of_shared_memory and has_room(limits.memory) => :out_of_memory
+      :memory => fail Interrupted { is_out_of_memory: true }
       :canceled | :shutdown => fail Interrupted {}
     })
   }
@@ -143,4 +143,32 @@ fn contain<T: Copy + Owned, E: Copy>(
   // Canceling makes the library's waits fail, and it mustn't get the blame for that.
   if tasks.is_canceled() { fail Interrupted {} }
   :finished(answer)
+}
+
+// Whether the program, and any limit around this task, leave room for this many bytes. A stop
+// doesn't say whose limit it was, so this asks for them. They're never touched, so that's quick.
+fn has_room(bytes: Int) -> Bool fails Interrupted {
+  if bytes > Size.max_items() { return false }
+
+  // The room is returned, since the compiler leaves out a list that goes nowhere.
+  _ = tasks.isolated(f: () => {
+    var room = List<u8>()
+    room.reserve(bytes)
+    room
+  }) catch tasks.StopReport(report) {
+    if report.reason is :memory { return false }
+    fail Interrupted {}
+  }
+
+  true
+}
+
+// Runs a whole search, recheck or verification. If the package's own needs are what fills the
+// memory, this is the task that's stopped, and not the caller's.
+pub fn interruptibly<T: Copy + Owned, E: Copy>(job: concurrent fn() -> T fails E) -> T
+    fails E | Interrupted {
+  tasks.isolated(f: job) catch tasks.StopReport(report) {
+    if report.reason is :panic { panic("the package itself panicked") }
+    fail Interrupted { is_out_of_memory: report.reason is :memory }
+  }
 }
