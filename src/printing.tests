@@ -1,0 +1,79 @@
+// Tries results whose printing is large, slow or faulty.
+
+import discoverer { Interface, Options, Outcome, Report, Suite }
+import sim
+import tasks
+
+const block = 1 << 20
+
+type Blocks = Int where 0 <= it <= 12
+type Manner = plain | panics | stalls | grows
+
+// A result holds some blocks of memory, and prints as some others.
+data Page { held: List<u8> = [], printed: Blocks = 0, manner: Manner = :plain }
+
+Page is Shown {
+  fn text(self) -> Text {
+    var text = "x".repeat(@printed * block), state = u64(1)
+    while @manner is :stalls and state != 0 { state *%= 3 }  // It stays odd.
+    while @manner is :grows { text += "x".repeat(block) }
+    if @manner is :panics { panic("this page can't be printed") }
+    text
+  }
+}
+
+// A call may use a little over 4 blocks.
+fn pages() -> Interface<Page> {
+  var interface = Interface<Page>.new(tasks.Limits { cpu: :total(50ms), memory: 17 * block / 4 })
+  interface.add_operation("make", ["number"], "page")
+  interface.add_operation("use", ["page"], "nothing")
+  interface.add_seeds("number", [Page {}])
+  interface
+}
+
+fn making(page: Page, operation: Str) -> Outcome<Page> {
+  :returned(if operation == "make" { page } else { Page {} })
+}
+
+fn search(page: Page) -> Report {
+  sim.allow_panics(100)
+  discoverer.discover(pages(), (operation, _) => making(page, operation), Options { turns: 20 })
+}
+
+test "a call is judged by what it takes itself, however long its result prints" (
+  held: Blocks,
+  printed: Blocks,
+) {
+  page = Page { held: List.filled(held * block, u8(0)), printed }
+  report = search(page)
+  checked = discoverer.recheck(
+    pages(),
+    (operation, _) => making(page, operation),
+    Suite.from_report(report),
+  )
+  expect report.flakes.is_empty() and checked.is_clean()
+  if held > 4 {
+    expect report.failures.map(failure => failure.fault) == [:out_of_memory]
+    return
+  }
+
+  expect report.failures.is_empty() and report.unsupplied.is_empty()
+  expect report.tallies.all((_, tally) => tally.passed == 1)
+
+  // A result is either in a test as it prints, or else the report says why not. Printing may use
+  // twice a call's memory, and it holds a page's text twice.
+  is_recorded = printed <= 4
+  expect report.tests.any(saved => saved.results == ["{page}", ""]) == is_recorded
+  expect report.tests.is_empty() != is_recorded
+  expect "{report}".contains("make: 1 passed (1 too large to record)") != is_recorded
+}
+
+test "faulty printing is reported, and never as the call's own runaway" {
+  (manner, first_line) = each(
+    (Manner.panics, "make panics:"),
+    (:stalls, "make gives a result whose printing runs out of time:"),
+    (:grows, "make: 1 passed (1 too large to record), 0 rejected, 0 failed"),
+  )
+
+  expect "{search(Page { manner })}".lines()[0] == first_line
+}
