@@ -40,13 +40,15 @@ None.
 - For quoting, a space and a digit are the ASCII ones, and a control character is one of Unicode's category Cc. So the line separator U+2028 prints bare.
 - A comma in a seed is only inside brackets if a pair of one shape encloses it, so `(a, b` and `[1, 2)` are quoted.
 - Whether a call had its whole allowance of memory is measured just after it's stopped. So memory that another task frees at that very moment counts as having been there.
+- A result whose printing panics is a panic of its operation.
+- Results that are too large to record all count as printing the same. So a failure that goes through one can be called fixed, and accepted as a test, though that result has changed unseen.
 - An interface whose `tasks.Limits` sets neither time nor memory gets both defaults.
 - Two operations or checks with one name are refused, and so are two seeds of one kind that print alike.
 - A saved test names a seed by its kind and text. It fails as outdated if that seed or one of its operations has gone, or the operation's kinds have changed.
 - A failure's fault names a check if it broke that check or made it run away. The failure is outdated once no check has that name, so renaming a check outdates it too.
 - A suite's entry is malformed if an argument isn't a seed or an earlier result of the right kind, if it has the wrong number of results, or if a part is missing or unknown in kind. A test of no steps isn't, just as it isn't for `verify`, and always passes.
 - An entry's repeats stop at the first run that disagrees. A flaky entry has the blame and the faults of both that run and its first, and the new results of its first.
-- A check that runs out of time or memory counts as its run doing so, which then has to repeat only once.
+- A check that runs out of time or memory, or printing that runs out of time, counts as its run doing so, which then has to repeat only once.
 - The faults that a recheck groups by are those that it saw. So a fixed failure has none, and two failures of one call that breaks two checks are in one group.
 - Groups are printed in the order of their first entries. Blamed operations and faults are sorted, so their order never splits a group. An entry's length is that of its saved recipe.
 - A test that accepting ends at a rejection keeps every step before it, even one that the rejected call doesn't use.

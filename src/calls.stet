@@ -20,12 +20,13 @@ pub type Fault =
   | panicked
   | out_of_time
   | out_of_memory
+  | runaway_printing
 
 pub Fault is Json
 
 internal fn Fault.is_runaway(self) -> Bool {
   match self {
-    :runaway_check(_) | :out_of_time | :out_of_memory => true
+    :runaway_check(_) | :out_of_time | :out_of_memory | :runaway_printing => true
     :check(_) | :failed(_) | :panicked => false
   }
 }
@@ -39,6 +40,7 @@ pub Fault is Shown {
       :panicked => "panics"
       :out_of_time => "runs out of time (the interface's limits.cpu)"
       :out_of_memory => "runs out of memory (the interface's limits.memory)"
+      :runaway_printing => "gives a result whose printing runs out of time"
     }
   }
 }
@@ -59,7 +61,10 @@ pub Interrupted is Shown {
   }
 }
 
-internal data Product<Value> { value: Value, text: Text }
+// Stands in for the text of a result that's too large to record.
+internal const unrecorded_text = "(too large to record)"
+
+internal data Product<Value> { value: Value, text: Text, is_recorded: Bool = true }
 
 // A call has passed only if it returned and every check held.
 internal type Attempt<Value> = passed(Product<Value>) | rejected | faulty(List<Fault>)
@@ -79,20 +84,53 @@ internal fn attempt<Value: Copy + Owned + Shown, E: Copy>(
 
   claim if succeeds and result is :faulty(faults) { not faults.is_empty() }
 
-  performed = contain(interface.limits, () => match take perform(operation, arguments) {
-    // Printing may run the library's code too, so it's done in here.
-    :returned(value) => Attempt<Value>.passed(Product { text: "{value}", value })
-    :rejected => :rejected
-    :failed(reason) => :faulty([:failed(reason)])
-  })
+  value = match take contain(interface.limits, () => perform(operation, arguments)) {
+    :finished(:returned(value)) => value
+    :finished(:rejected) => return :rejected
+    :finished(:failed(reason)) => return :faulty([:failed(reason)])
+    :stopped(fault) => return :faulty([fault])
+  }
 
-  match take performed {
-    :stopped(fault) => :faulty([fault])
-    :finished(:passed(product)) => {
-      faults = broken_checks(interface, Call { operation, arguments, result: product.value })
-      if faults.is_empty() { :passed(product) } else { :faulty(faults) }
+  product = match take print(interface.limits, value) {
+    :text(text) => Product { value, text }
+    :too_large => Product { value, text: unrecorded_text, is_recorded: false }
+    :faulty(fault) => return :faulty([fault])
+  }
+
+  faults = broken_checks(interface, Call { operation, arguments, result: product.value })
+  if faults.is_empty() { :passed(product) } else { :faulty(faults) }
+}
+
+type Printed = text(Text) | too_large | faulty(Fault)
+
+// A text is often several times the size of its value, so printing gets more than a call does.
+const printing_memory_factor = 2
+const printing_time_factor = 10
+
+// If a value and its text so far fit in this many bytes, its size isn't what makes it slow to
+// print.
+const small_value_memory = 1 << 20
+
+// Printing may run the library's code too, but it's no part of the call, so it has its own limits.
+fn print<Value: Copy + Owned + Shown>(limits: tasks.Limits, value: Value) -> Printed
+    fails Interrupted {
+  memory = limits.memory.saturating_mul(printing_memory_factor)
+  var printed = contain(tasks.Limits { ..limits, memory }, () => "{value}")
+
+  // Only a large value is given the longer time, so that an endless loop doesn't take it all.
+  if printed is :stopped(:out_of_time) {
+    cramped = tasks.Limits { ..limits, memory: small_value_memory }
+    if contain(cramped, () => (copy value, "{value}")) is :stopped(:out_of_time) {
+      return :faulty(:runaway_printing)
     }
-    :finished(other) => other
+
+    cpu = tasks.Cpu.total(limits.cpu.limit() * printing_time_factor)
+    printed = contain(tasks.Limits { ..limits, cpu, memory }, () => "{value}")
+  }
+
+  match take printed {
+    :finished(text) => :text(text)
+    :stopped(fault) => if fault.is_runaway() { :too_large } else { :faulty(fault) }
   }
 }
 

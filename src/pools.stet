@@ -2,7 +2,7 @@
 
 import random { Rng }
 
-import ./calls { Product }
+import ./calls { Product, unrecorded_text }
 import ./recipes { Kind, Operation, Recipe, Seed, Source, Step, gives, is_supplied }
 import ./regressions { RegressionTest }
 import ./rejections { Rejection, RejectionTest }
@@ -17,6 +17,9 @@ internal type Pool<Value: Owned> {
   internal readonly history: Recipe,
   internal readonly results: List<Value>,
   shelves: Map<Kind, Shelf>,
+
+  // The positions of the results that are too large to record, and so mustn't be printed here.
+  unrecorded: Set<Size> = Set(),
 }
   claim @results.size == @history.steps.size
   claim every kind, shelf in @shelves { shelf.holds_only(kind, @history.steps) }
@@ -106,6 +109,7 @@ internal fn Pool.offer(edit self, take step: Step, take product: Product<Value>)
   if shelf.by_text.get(product.text) is some(known) and known.length <= length { return }
 
   shelf.add(:result(@results.size), product.text, length)
+  if not product.is_recorded { @unrecorded.add(@results.size) }
   @history.push(step)
   @results.push(product.value)
 }
@@ -130,14 +134,24 @@ internal fn Pool.rejection_of<Value: Owned + Shown>(self, step: Step) -> Rejecti
   recorded = RejectionTest { recipe: @history.leading_to(step), results: @results_before(step) }
   arguments = step.arguments.map(source => match source {
     :seed(seed) => copy seed.text
-    :result(at) => "{@results[at]}"
+    :result(at) => @text_at(at)
   })
 
   Rejection { recorded, arguments }
 }
 
 fn Pool.results_before<Value: Owned + Shown>(self, step: Step) -> List<Text> {
-  @history.needed_by(step.arguments).map(at => "{@results[at]}")
+  @history.needed_by(step.arguments).map(at => @text_at(at))
+}
+
+fn Pool.text_at<Value: Owned + Shown>(self, at: Size) -> Text {
+  if @unrecorded.has(at) { unrecorded_text } else { "{@results[at]}" }
+}
+
+// Whether a call can be a test. One that couldn't see an earlier result change would blame the
+// wrong step for that.
+internal fn Pool.can_record(self, step: Step) -> Bool {
+  @unrecorded.is_empty() or not @history.needed_by(step.arguments).any(at => @unrecorded.has(at))
 }
 
 // Counts the steps in a call's recipe, including the call itself.

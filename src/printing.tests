@@ -1,6 +1,6 @@
 // Tries results whose printing is large, slow or faulty.
 
-import discoverer { Interface, Options, Outcome, Report, Suite }
+import discoverer { Interface, Options, Outcome, Report, Suite, Tally }
 import sim
 import tasks
 
@@ -76,4 +76,44 @@ test "faulty printing is reported, and never as the call's own runaway" {
   )
 
   expect "{search(Page { manner })}".lines()[0] == first_line
+}
+
+test "a large result that's slow to print blames no operation" {
+  report = search(Page { held: List.filled(2 * block, u8(0)), manner: :stalls })
+  expect report.failures.is_empty() and report.tallies["make"] == Tally { passed: 1, unrecorded: 1 }
+}
+
+test "a result that's too large to record is in no test, but a failure can go through it" {
+  sim.allow_panics(100)
+  (outcome, last_line) =
+    each((Outcome<Page>.rejected, "0 passed"), (:failed("bad"), "1 still failing"))
+
+  report = discoverer.discover(
+    pages(),
+    (operation, _) => {
+      if operation == "make" { :returned(Page { manner: :grows }) } else { outcome }
+    },
+    Options { turns: 20 },
+  )
+
+  expect report.failures.all(failure => failure.results == ["(too large to record)"])
+  checked = discoverer.recheck(pages(), (operation, _) => {
+    if operation == "make" { :returned(Page { manner: :grows }) } else { outcome }
+  }, Suite.from_report(report))
+
+  expect "{checked}".lines().last() == last_line
+}
+
+test "results that are too large to record count toward max_runaways" {
+  sim.allow_panics(100)
+  var interface = pages()
+  interface.add_seeds("number", List.filled_by(4, n => Page { printed: n + 1 }))
+  options = Options { turns: 50, max_runaways: 2 }
+  report = discoverer.discover(
+    interface,
+    (operation, _) => making(Page { manner: :grows }, operation),
+    options,
+  )
+
+  expect report.tallies["make"] == Tally { passed: 2, unrecorded: 2 }
 }

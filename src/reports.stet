@@ -28,7 +28,7 @@ pub data Flake { recipe: Recipe, fault: Fault? }
 // on either side of it, so a flake that ran away doesn't count against its operation.
 pub spec fn avoids_flakes(recipe: Recipe, flakes: [Flake]) -> Bool {
   every flake in flakes {
-    flake.fault is some(:out_of_time | :out_of_memory | :runaway_check(_))
+    flake.fault is some(:out_of_time | :out_of_memory | :runaway_check(_) | :runaway_printing)
       or every step in recipe.steps {
         step.operation.name != flake.recipe.steps.last()?.operation.name
       }

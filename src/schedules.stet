@@ -15,12 +15,17 @@ pub data Tally {
 
   // Of those that failed, the ones that count toward `Options.max_runaways`.
   runaways: Size = 0,
+
+  // Of those that passed, the ones whose results couldn't be printed within the limits on that.
+  // They count toward `Options.max_runaways` too, since each is as slow.
+  unrecorded: Size = 0,
 }
 
 pub Tally is Shown {
   fn text(self) -> Text {
     var text = "{@passed} passed"
     if @oversized > 0 { text += " ({@oversized} over max_value_size)" }
+    if @unrecorded > 0 { text += " ({@unrecorded} too large to record)" }
     text += ", {@rejected} rejected, {@failed} failed"
     if @runaways > 0 { text += " ({@runaways} toward max_runaways)" }
     text

@@ -29,7 +29,7 @@ pub data Options {
   max_value_size: Size = 16 << 10,
 
   // An operation gets no more turns once this many of its calls have exceeded the interface's
-  // limits, since each of those may take all the time that it's allowed.
+  // limits or given a result that's too large to record, since each of those is slow.
   max_runaways: Positive = 3,
 
   tests_per_operation: Size = 20,
@@ -152,7 +152,9 @@ fn Search.take_turn<Value: Copy + Owned + Shown, E: Copy>(
   @progress[chosen].record(attempted)
   match take attempted {
     :passed(product) => @keep(chosen, step, product)
-    :rejected => @rejections[chosen].offer(@pool.length_of(step), () => @pool.rejection_of(step))
+    :rejected => if @pool.can_record(step) {
+      @rejections[chosen].offer(@pool.length_of(step), () => @pool.rejection_of(step))
+    }
     :faulty(faults) => {
       for fault in faults {
         invariant @findings.adds_only_reportable(@interface, old @findings)
@@ -161,10 +163,10 @@ fn Search.take_turn<Value: Copy + Owned + Shown, E: Copy>(
         if has_as_short(@findings.failures, key, @pool.length_of(step)) { continue }
         @findings.investigate(@interface, @pool.history.leading_to(step), fault, perform)
       }
-
-      if @is_retired(chosen) { @update_ready() }
     }
   }
+
+  if @is_retired(chosen) { @update_ready() }
 }
 
 // Offers a call that passed to its operation's shortlist, and to the pool.
@@ -180,15 +182,18 @@ fn Search.keep(edit self, chosen: Size, take step: Step, take product: Product<V
   }
 
   is_new_kind = not @pool.has(step.operation.result)
-  if product.text.size <= @options.max_value_size {
+  is_small = product.is_recorded and product.text.size <= @options.max_value_size
+  if not product.is_recorded {
+    @progress[chosen].tally.unrecorded += 1
+  } else if not is_small {
+    @progress[chosen].tally.oversized += 1
+  } else if @pool.can_record(step) {
     length = @pool.length_of(step)
     @shortlists[chosen].offer(product.text, length, () => @pool.test_of(step, product.text))
-  } else {
-    @progress[chosen].tally.oversized += 1
-
-    // A kind's first value is kept at any size, so that the limit leaves no operation unsupplied.
-    if not is_new_kind { return }
   }
+
+  // A kind's first value is kept at any size, so that the limits leave no operation unsupplied.
+  if not is_small and not is_new_kind { return }
 
   @pool.offer(step, product)
   if is_new_kind { @update_ready() }
@@ -296,7 +301,8 @@ fn Search.keeps_rejecting<Value: Copy + Owned + Shown, E: Copy>(
 }
 
 fn Search.is_retired(self, at: Size) -> Bool {
-  @progress[at].tally.runaways >= @options.max_runaways
+  tally = @progress[at].tally
+  tally.runaways + tally.unrecorded >= @options.max_runaways
 }
 
 fn Search.update_ready(edit self) {

@@ -41,6 +41,7 @@ test "a suite's saved form has each kind of entry and fault" {
     (`"panicked"`, :panicked),
     (`"out_of_time"`, :out_of_time),
     (`"out_of_memory"`, :out_of_memory),
+    (`"runaway_printing"`, :runaway_printing),
   )
 
   suite = json.decode<Suite>(saved_suite(text))

@@ -111,8 +111,9 @@ internal fn recheck_entry<Value: Copy + Owned + Shown, E: Copy>(
 }
 
 spec fn ran_away(rerun: Run) -> Bool {
-  rerun.ending is :faulty(faults)
-    and any fault in faults { fault is :out_of_time | :out_of_memory | :runaway_check(_) }
+  rerun.ending is :faulty(faults) and any fault in faults {
+    fault is :out_of_time | :out_of_memory | :runaway_check(_) | :runaway_printing
+  }
 }
 
 // Whether an entry is a test, and a run did just what it records.
