@@ -2,21 +2,29 @@
 
 import discoverer { Interface, Options, Outcome, Report, Suite }
 import random
+import sim
+import tasks
 
 port Salt {
   below(limit: Int) -> Int
+  is_lapse() -> Bool
 }
 
-shared type Shaker { rng: random.Rng = random.new(0) }
+shared type Shaker { rng: random.Rng = random.new(0), calls: Int = 0 }
 
 Shaker is Salt {
   fn below(edit self, limit: Int) -> Int { @rng.below(limit) }
+
+  fn is_lapse(edit self) -> Bool {
+    @calls += 1
+    @calls % 2 == 0
+  }
 }
 
 with Salt = Shaker {}
 
 fn describe() -> Interface<Int> {
-  var interface = Interface<Int>.new()
+  var interface = Interface<Int>.new(tasks.Limits { memory: 1 << 20 })
   interface.add_seeds("key", [1, 2, 3, 4])
   interface.add_operation("empty", [], "cache")
   interface.add_operation("salted", ["key"], "cache")
@@ -51,4 +59,42 @@ test "a steady operation keeps its rejection tests beside a flaky one, and they 
 
   expect "{checked}".ends_with("\n2 passed, 3 changed") and not checked.is_clean()
   expect checked.entries.flat_map(rechecked => rechecked.blamed()) == ["get", "get", "get"]
+}
+
+type Lapse = varies | is_rejected | has_fault | runs_away
+
+// `salted` lapses on every second call. `get` is steady, but it may have a sure fault on one
+// salted cache in `rarity`, with the key 1.
+data Library { lapse: Lapse, rarity: Int, is_get_sound: Bool } where 1 <= rarity <= 4
+
+fn Library.perform(self, operation: Str, arguments: [Int]) -> Outcome<Int> {
+  match (operation, arguments) {
+    ("salted", [key]) if not Salt.is_lapse() => :returned(key)
+    ("salted", _) => match @lapse {
+      :varies => perform(operation, arguments)
+      :is_rejected => :rejected
+      :has_fault => :failed("no salt")
+      :runs_away => :returned(List.filled(1 << 20, 0).size)
+    }
+    ("get", [cache, 1]) if cache > 0 and cache % @rarity == 0 and not @is_get_sound =>
+      :failed("bad")
+    else => perform(operation, arguments)
+  }
+}
+
+test "however an operation is flaky, it costs a steady one no rejection test" (
+  library: Library,
+  random_seed: Int,
+  has_tests: Bool,
+) {
+  sim.allow_panics(100)
+  options = Options {
+    turns: 1000,
+    tests_per_operation: if has_tests { 20 } else { 0 },
+    random_seed,
+  }
+
+  report =
+    discoverer.discover(describe(), (name, arguments) => library.perform(name, arguments), options)
+  expect listings(report).filter(listing => listing.contains("get(")) == misses()
 }

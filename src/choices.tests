@@ -4,13 +4,20 @@ import discoverer { Interface, Options, Outcome, Report, Suite }
 import random
 
 // A value knows which calls went into it, but doesn't print those, so the search can't tell.
-type Traced { number: Int, calls: Set<Size> = Set() }
+type Traced { number: Int, calls: Set<Size> = Set(), is_steady: Bool = true }
 
 Traced is Shown {
   fn text(self) -> Text { "{@number}" }
 }
 
-data Sighting { operation: Text, arguments: List<Text>, length: Int, is_rejected: Bool }
+data Sighting {
+  operation: Text,
+  arguments: List<Text>,
+  length: Int,
+  is_rejected: Bool,
+  // Whether its recipe calls nothing flaky.
+  is_steady: Bool = true,
+}
 
 port Witness {
   // Returns the call's position among all that it has seen.
@@ -27,7 +34,13 @@ Diary is Witness {
 }
 
 // Each operation takes as many numbers as its name says, and the salt decides how each call ends.
-data Library { salt: u16, numbers: Int, turns: Size } where 2 <= numbers <= 30, turns <= 300
+// A flaky operation never gives the same result twice.
+data Library { salt: u16, numbers: Int, turns: Size, is_flaky: [Bool; 4] }
+  where 2 <= numbers <= 30, turns <= 300
+
+fn Library.is_steady(self, operation: Str) -> Bool {
+  not @is_flaky[operation.to_int() else panic("an operation's name is a number")]
+}
 
 const operations: List<Text> = ["2", "0", "3", "1"]
 
@@ -52,14 +65,28 @@ fn Library.perform(self, operation: Str, arguments: [Traced]) -> Outcome<Traced>
   var rng = random.stream(@salt, call)
   is_rejected = rng.chance(0.3)
   texts = arguments.map(argument => "{argument}")
-  calls.add(Witness.see(Sighting {
+  is_steady = @is_steady(operation) and arguments.all(argument => argument.is_steady)
+  position = Witness.see(Sighting {
     operation,
     arguments: texts,
     length: calls.size + 1,
     is_rejected,
-  }))
+    is_steady,
+  })
 
-  if is_rejected { :rejected } else { :returned(Traced { number: rng.below(@numbers), calls }) }
+  if is_rejected { return :rejected }
+  calls.add(position)
+
+  // What comes of a flaky result has a number of its own, so that it hides no steady value.
+  number = if is_steady {
+    rng.below(@numbers)
+  } else if @is_steady(operation) {
+    100 + rng.below(@numbers)
+  } else {
+    200 + position
+  }
+
+  :returned(Traced { number, calls, is_steady })
 }
 
 // Returns a report and the search's calls. With no faults and no regression tests, the only calls
@@ -91,7 +118,9 @@ fn choose(turns: [Sighting], most: Size) -> List<Sighting> {
     var chosen = List<Sighting>()
     for call in turns.sorted_by(call => call.length) {
       is_new = chosen.all(other => other.arguments != call.arguments)
-      if call.operation == name and call.is_rejected and is_new { chosen.push(call) }
+      if call.operation == name and call.is_rejected and call.is_steady and is_new {
+        chosen.push(call)
+      }
     }
 
     all.extend(chosen.first_items(most))
@@ -100,13 +129,14 @@ fn choose(turns: [Sighting], most: Size) -> List<Sighting> {
   all
 }
 
-test "the rejection tests are each operation's shortest and earliest, with different arguments" (
-  library: Library,
-) with Witness = Diary {} {
-  (_, turns) = library.explore(0)
+fn Library.check_choice(self) {
+  (_, turns) = @explore(0)
   for most in [1, 3, 10, 1000] {
-    (report, _) = library.explore(most)
-    expect choose(turns, most) == report.rejection_tests.map(saved => {
+    (report, _) = @explore(most)
+
+    // A flaky operation's own rejections are steady, so they stay unless it's seen to vary.
+    tests = report.rejection_tests.filter(saved => @is_steady(saved.recipe.last_operation()))
+    expect choose(turns, most) == tests.map(saved => {
       last = saved.recipe.steps[saved.results.size]
       arguments = last.arguments.map(source => match source {
         :seed(seed) => copy seed.text
@@ -123,9 +153,21 @@ test "the rejection tests are each operation's shortest and earliest, with diffe
 
     checked = discoverer.recheck(
       describe(),
-      (operation, arguments) => library.perform(operation, arguments),
+      (operation, arguments) => @perform(operation, arguments),
       Suite.from_report(report),
     )
     expect "{checked}" == "{report.rejection_tests.size} passed"
   }
+}
+
+test "the rejection tests are each operation's shortest and earliest, with different arguments" (
+  library: Library,
+) with Witness = Diary {} {
+  Library { ..library, is_flaky: [false; 4] }.check_choice()
+}
+
+test "beside flaky operations, they're chosen in that way from those that call nothing flaky" (
+  library: Library,
+) with Witness = Diary {} {
+  library.check_choice()
 }
