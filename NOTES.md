@@ -20,6 +20,7 @@ None.
 14. A rejection test never passes once its last call is no longer rejected.
 15. `rejections_per_operation` never changes the calls that the turns make, or the tallies.
 16. An operation is never blamed for a limit that its call didn't exceed.
+17. A flaky operation never costs a steady one a rejection test that calls nothing flaky.
 
 ## Other rules
 - "The same check still fails" means the same check at the same operation. All of an operation's panics count as one check, since a package can't read a panic's message.
@@ -30,6 +31,7 @@ None.
 - A repeat only counts if its test passed that run. A test is dropped if any of its runs doesn't pass.
 - No regression test or rejection test calls an operation that a flake ends with, even if an earlier step was the cause. A flake that ran out of time or memory doesn't count, since a call near a limit may land on either side of it.
 - A rejection test's runs don't count as repeats for any other test. If one of them does something else, that's a flake like any other, so it costs the operation its regression tests too.
+- A rejection test that doesn't pass gives its place to the next shortest. Once an operation has run away `max_runaways` times in those runs, the remaining candidates that call it are skipped. If a chosen test turns out to call something flaky, they're all chosen and run afresh.
 - Rejection tests are told apart by how the values of their last arguments print, whether those are seeds or results. A shorter recipe for the same arguments replaces the longer one, and counts as found then.
 - A call that breaks several checks is a failure of each. A check that panics is broken. Seeds aren't checked.
 - A value is new if none of its kind prints the same. A shorter recipe for a known value replaces the longer one.

@@ -5,7 +5,7 @@ import random { Rng }
 import ./calls { Product, unrecorded_text }
 import ./recipes { Kind, Operation, Recipe, Seed, Source, Step, gives, is_supplied }
 import ./regressions { RegressionTest }
-import ./rejections { Rejection, RejectionTest }
+import ./rejections { RejectionTest }
 
 // How often a call shares a value between its arguments, as remove(add(set, x), x) does. Separate
 // draws from a large pool would almost never do that.
@@ -20,9 +20,16 @@ internal type Pool<Value: Owned> {
 
   // The positions of the results that are too large to record, and so mustn't be printed here.
   unrecorded: Set<Size> = Set(),
+
+  // Each operation's rejected calls, with their recipes' lengths. They're never extended. They're
+  // all kept, since any of the shortest may turn out to call something flaky.
+  rejected: Map<Text, List<(Size, Step)>> = Map(),
 }
   claim @results.size == @history.steps.size
   claim every kind, shelf in @shelves { shelf.holds_only(kind, @history.steps) }
+  claim every _, calls in @rejected {
+    every call in calls { is_supplied(call.1, @history.steps, @history.steps.size) }
+  }
 
 // The values of one kind, by the lengths of their shortest known recipes, and by their texts.
 type Shelf { by_length: Map<Size, Set<Source>> = Map(), by_text: Map<Text, Entry> = Map() }
@@ -114,6 +121,21 @@ internal fn Pool.offer(edit self, take step: Step, take product: Product<Value>)
   @results.push(product.value)
 }
 
+internal fn Pool.note_rejected(edit self, take step: Step) {
+  proved require is_supplied(step, @history.steps, @history.steps.size)
+
+  length = @length_of(step)
+  @rejected.get_or_insert(step.operation.name, []).push((length, step))
+}
+
+// Lists an operation's rejected calls, shortest first, and then in the order that they were found.
+internal fn Pool.rejected_calls(self, operation: Str) -> List<Step> {
+  claim every step in result { is_supplied(step, @history.steps, @history.steps.size) }
+
+  calls = @rejected.get(operation) else return []
+  calls.sorted_by(call => call.0).map(call => call.1)
+}
+
 // Returns a call's recipe as a test, with the results that its steps gave during the search.
 internal fn Pool.test_of<Value: Owned + Shown>(
   self,
@@ -128,16 +150,18 @@ internal fn Pool.test_of<Value: Owned + Shown>(
 }
 
 // Does the same for a call that was rejected.
-internal fn Pool.rejection_of<Value: Owned + Shown>(self, step: Step) -> Rejection {
+internal fn Pool.rejection_of<Value: Owned + Shown>(self, step: Step) -> RejectionTest {
   proved require is_supplied(step, @history.steps, @history.steps.size)
 
-  recorded = RejectionTest { recipe: @history.leading_to(step), results: @results_before(step) }
-  arguments = step.arguments.map(source => match source {
+  RejectionTest { recipe: @history.leading_to(step), results: @results_before(step) }
+}
+
+// Says how the values that a call is given print.
+internal fn Pool.printed_arguments<Value: Owned + Shown>(self, step: Step) -> List<Text> {
+  step.arguments.map(source => match source {
     :seed(seed) => copy seed.text
     :result(at) => @text_at(at)
   })
-
-  Rejection { recorded, arguments }
 }
 
 fn Pool.results_before<Value: Owned + Shown>(self, step: Step) -> List<Text> {

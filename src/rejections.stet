@@ -1,4 +1,4 @@
-// Rejection tests, and the choice of which rejected calls become those.
+// Rejection tests, which are recipes whose last calls were rejected.
 
 import ./recipes { Recipe }
 import ./runs { Run, run }
@@ -23,34 +23,4 @@ internal fn RejectionTest.first_change(self, rerun: Run) -> Size? {
   }
 
   @results.size
-}
-
-// `arguments` is how the values that its last step was given print.
-internal data Rejection { recorded: RejectionTest, arguments: List<Text> }
-
-// One operation's rejected calls, shortest first, and then in the order that they were found.
-internal type Rejections {
-  capacity: Size,
-  internal readonly candidates: List<Rejection> = [],
-
-  // The length of the shortest recipe that has been on the list with these arguments.
-  lengths: Map<List<Text>, Size> = Map(),
-}
-
-internal fn Rejections.new(capacity: Size) -> Rejections { Rejections { capacity } }
-
-// Few calls are short enough for the list, so a call is only recorded if it is.
-internal fn Rejections.offer(edit self, length: Size, record: fn() -> Rejection) {
-  at = @candidates.partition_point(candidate => candidate.recorded.recipe.steps.size <= length)
-  if at >= @capacity { return }
-
-  rejection = record()
-  if @lengths.get(rejection.arguments) is some(known) {
-    if known <= length { return }
-    @candidates.retain(candidate => candidate.arguments != rejection.arguments)
-  }
-
-  @lengths[rejection.arguments] = length
-  @candidates.insert(at, rejection)
-  @candidates.truncate(@capacity)
 }

@@ -24,6 +24,8 @@ pub data Report {
 // `fault` is what its last step had in one of the two runs, or none if it had none in either.
 pub data Flake { recipe: Recipe, fault: Fault? }
 
+internal fn Flake.ran_away(self) -> Bool { @fault is some(fault) and fault.is_runaway() }
+
 // Whether a recipe calls no operation that a flake ends with. A call that's near a limit may land
 // on either side of it, so a flake that ran away doesn't count against its operation.
 pub spec fn avoids_flakes(recipe: Recipe, flakes: [Flake]) -> Bool {
@@ -55,23 +57,10 @@ internal fn without_flaky(
   tests
 }
 
-internal fn rejections_without_flaky(
-  take tests: List<RejectionTest>,
-  flakes: [Flake],
-) -> List<RejectionTest> {
-  claim every saved in result {
-    (old tests).has(saved) and avoids_flakes(saved.recipe, flakes)
-  }
-
-  flaky = flaky_operations(flakes)
-  tests.retain(saved => not saved.recipe.calls_any(flaky))
-  tests
-}
-
-fn flaky_operations(flakes: [Flake]) -> Set<Text> {
+internal fn flaky_operations(flakes: [Flake]) -> Set<Text> {
   var flaky = Set<Text>()
   for flake in flakes {
-    if flake.fault is some(fault) and fault.is_runaway() { continue }
+    if flake.ran_away() { continue }
     if flake.recipe.steps.last() is some(step) { flaky.add(step.operation.name) }
   }
 

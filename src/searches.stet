@@ -9,8 +9,8 @@ import ./interfaces { Interface }
 import ./pools { Pool }
 import ./recipes { Kind, Operation, Source, Step, is_supplied }
 import ./regressions { RegressionTest, find_regression, was_confirmed }
-import ./rejections { RejectionTest, Rejections, was_rejected }
-import ./reports { Flake, Report, Unsupplied, rejections_without_flaky, without_flaky }
+import ./rejections { RejectionTest, was_rejected }
+import ./reports { Flake, Report, Unsupplied, avoids_flakes, flaky_operations, without_flaky }
 import ./runs { run }
 import ./schedules { Progress, Tally, pick }
 import ./shortlists { Shortlist }
@@ -44,7 +44,7 @@ const draws_per_turn = 8
 // time in 1,024.
 const repeats_to_confirm = 10
 
-// `progress`, `shortlists`, `rejections`, `ready` and `tried` know an operation by its position in
+// `progress`, `shortlists`, `ready` and `tried` know an operation by its position in
 // `operations`.
 type Search<Value: Copy + Owned + Shown> {
   interface: read Interface<Value>,
@@ -52,7 +52,6 @@ type Search<Value: Copy + Owned + Shown> {
   operations: List<Operation>,
   progress: List<Progress>,
   shortlists: List<Shortlist>,
-  rejections: List<Rejections>,
   pool: Pool<Value>,
   rng: Rng,
   ready: List<Size> = [],
@@ -94,10 +93,6 @@ pub fn discover<Value: Copy + Owned + Shown, E: Copy>(
     operations: interface.operations.values(),
     progress: List.filled(interface.operations.size, Progress {}),
     shortlists: List.filled(interface.operations.size, Shortlist.new(options.tests_per_operation)),
-    rejections: List.filled(
-      interface.operations.size,
-      Rejections.new(options.rejections_per_operation),
-    ),
     pool: Pool<Value>.new(interface.seeds.keys()),
     rng: random.new(options.random_seed),
   }
@@ -152,9 +147,7 @@ fn Search.take_turn<Value: Copy + Owned + Shown, E: Copy>(
   @progress[chosen].record(attempted)
   match take attempted {
     :passed(product) => @keep(chosen, step, product)
-    :rejected => if @pool.can_record(step) {
-      @rejections[chosen].offer(@pool.length_of(step), () => @pool.rejection_of(step))
-    }
+    :rejected => if @pool.can_record(step) { @pool.note_rejected(step) }
     :faulty(faults) => {
       for fault in faults {
         invariant @findings.adds_only_reportable(@interface, old @findings)
@@ -259,9 +252,34 @@ fn Search.passes<Value: Copy + Owned + Shown, E: Copy>(
   true
 }
 
-// Returns the shortlisted rejection tests that keep doing as they record.
+// Chooses each operation's rejection tests. Running those may show that an operation is flaky after
+// a test that calls it was chosen, and then they're chosen again.
 fn Search.confirm_rejections<Value: Copy + Owned + Shown, E: Copy>(
   edit self,
+  perform: concurrent fn(Str, [Value]) -> Outcome<Value> fails E,
+) -> List<RejectionTest> fails E | Interrupted {
+  claim if succeeds {
+    every saved in result {
+      was_rejected<Value>(saved) and avoids_flakes(saved.recipe, @findings.flakes.values())
+    }
+  }
+
+  claim identical(@findings.failures, old @findings.failures)
+
+  loop {
+    var tests = List<RejectionTest>()
+    for name, _ in @interface.operations { tests += @choose_rejections(name, perform) }
+
+    flaky = flaky_operations(@findings.flakes.values())
+    if tests.all(saved => not saved.recipe.calls_any(flaky)) { return tests }
+  }
+}
+
+// Returns an operation's shortest rejected calls that call nothing flaky and keep being rejected,
+// one for each set of arguments.
+fn Search.choose_rejections<Value: Copy + Owned + Shown, E: Copy>(
+  edit self,
+  operation: Str,
   perform: concurrent fn(Str, [Value]) -> Outcome<Value> fails E,
 ) -> List<RejectionTest> fails E | Interrupted {
   claim if succeeds {
@@ -270,22 +288,39 @@ fn Search.confirm_rejections<Value: Copy + Owned + Shown, E: Copy>(
 
   claim identical(@findings.failures, old @findings.failures)
 
-  var tests = List<RejectionTest>()
-  for candidate in take @rejections.flat_map(rejections => rejections.candidates) {
-    if @keeps_rejecting(candidate.recorded, perform) { tests.push(candidate.recorded) }
+  var tests = Map<List<Text>, RejectionTest>(), lapses = Map<Text, Int>()
+  var avoided = flaky_operations(@findings.flakes.values())
+  for step in @pool.rejected_calls(operation) {
+    if tests.size >= @options.rejections_per_operation { break }
+    if @pool.history.leading_to(step).calls_any(avoided) { continue }
+
+    arguments = @pool.printed_arguments(step)
+    if tests.has(arguments) { continue }
+
+    saved = @pool.rejection_of(step)
+    flake = @find_flake(saved, perform) else {
+      tests[arguments] = saved
+      continue
+    }
+
+    // Running away doesn't make an operation flaky, but it's too slow to go on meeting.
+    name = copy flake.recipe.last_operation()
+    lapses.increment(name)
+    if not flake.ran_away() or lapses[name] >= @options.max_runaways { avoided.add(name) }
+    @findings.note_flake(flake)
   }
 
-  tests
+  tests.values()
 }
 
-// Runs a rejection test, and notes a flake if any run doesn't pass. Each test has repeats of its
+// Runs a rejection test, and returns a flake if any run doesn't pass. Each test has repeats of its
 // own, since a call that's rejected by chance may be beside others that always are.
-fn Search.keeps_rejecting<Value: Copy + Owned + Shown, E: Copy>(
-  edit self,
+fn Search.find_flake<Value: Copy + Owned + Shown, E: Copy>(
+  self,
   saved: RejectionTest,
   perform: concurrent fn(Str, [Value]) -> Outcome<Value> fails E,
-) -> Bool fails E | Interrupted {
-  claim if succeeds and result { was_rejected<Value>(saved) }
+) -> Flake? fails E | Interrupted {
+  claim if succeeds and result is none { was_rejected<Value>(saved) }
 
   for repeats in 0..repeats_to_confirm {
     invariant repeats == 0 or was_rejected<Value>(saved)
@@ -293,11 +328,10 @@ fn Search.keeps_rejecting<Value: Copy + Owned + Shown, E: Copy>(
     rerun = run(@interface, saved.recipe, perform)
     at = saved.first_change(rerun) else continue
     fault = if at == rerun.results.size { rerun.faults().first() } else { none }
-    @findings.note_flake(Flake { recipe: saved.recipe.leading_to(saved.recipe.steps[at]), fault })
-    return false
+    return Flake { recipe: saved.recipe.leading_to(saved.recipe.steps[at]), fault }
   }
 
-  true
+  none
 }
 
 fn Search.is_retired(self, at: Size) -> Bool {
@@ -317,12 +351,16 @@ fn Search.report(
   take tests: List<RegressionTest>,
   take rejection_tests: List<RejectionTest>,
 ) -> Report {
+  proved require every saved in rejection_tests {
+    avoids_flakes(saved.recipe, @findings.flakes.values())
+  }
+
   claim every failure in result.failures {
     any _, stored in @findings.failures { stored == failure }
   }
 
   claim every saved in result.tests { (old tests).has(saved) }
-  claim every saved in result.rejection_tests { (old rejection_tests).has(saved) }
+  claim result.rejection_tests == old rejection_tests
   claim result.avoids_its_flakes()
   claim if @tracks_kinds() { result.lists_unsupplied(@interface) }
 
@@ -357,7 +395,7 @@ fn Search.report(
   Report {
     failures,
     tests: without_flaky(tests, flakes),
-    rejection_tests: rejections_without_flaky(rejection_tests, flakes),
+    rejection_tests,
     flakes,
     unsupplied,
     tallies,
