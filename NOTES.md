@@ -1,7 +1,7 @@
 # Notes
 
 ## Open questions
-None.
+- Should a flaky operation be able to hide a steady recipe from the turns? The search keeps one recipe for each value. If a flaky operation happens to give `empty()`'s very value first, and in as few steps, then no turn tries `get` on `empty()`, and there's no such rejection to make a test of. I read rule 17 as being about the rejections that turns saw, since anything more would change the turns.
 
 ## Rules that must always hold
 1. Every argument in a recipe is a seed or the result of an earlier call, and is of the kind that its operation asks for.
@@ -27,9 +27,9 @@ None.
 - A recipe is only a failure if it has its fault in ten runs in a row, or in two if it runs out of time or memory. That goes for a trimmed one too.
 - A reason only counts toward trimming's limit of ten if the operation has no failure or flake with it yet. A reason that's known can still get a shorter recipe, or go from a flake to a failure.
 - A run that only confirms a fault isn't a turn or trimming. If it has some other fault, the report just has a flake for the one that was being confirmed.
-- Only the first flake is reported for each operation and fault.
+- Only the first flake is reported for each operation and fault, except that one which the operation caused itself replaces one that another caused.
 - A repeat only counts if its test passed that run. A test is dropped if any of its runs doesn't pass.
-- No regression test or rejection test calls an operation that a flake ends with, even if an earlier step was the cause. A flake that ran out of time or memory doesn't count, since a call near a limit may land on either side of it.
+- No regression test calls an operation that a flake ends with, even if an earlier step was the cause. A rejection test only avoids the cause, which is the first step that did something else. A flake that ran out of time or memory doesn't count, since a call near a limit may land on either side of it.
 - A rejection test's runs don't count as repeats for any other test. If one of them does something else, that's a flake like any other, so it costs the operation its regression tests too.
 - A rejection test that doesn't pass gives its place to the next shortest. Once an operation has run away `max_runaways` times in those runs, the remaining candidates that call it are skipped. If a chosen test turns out to call something flaky, they're all chosen and run afresh.
 - Rejection tests are told apart by how the values of their last arguments print, whether those are seeds or results. A shorter recipe for the same arguments replaces the longer one, and counts as found then.

@@ -5,7 +5,7 @@ import json { Json }
 import ./calls { Fault, Interrupted, Outcome }
 import ./interfaces { Interface }
 import ./recipes { Recipe, Seed, Source, gives }
-import ./runs { run }
+import ./runs { Run, run }
 
 // A recipe whose last step has a fault. The steps before it passed, and gave `results`.
 pub type Failure {
@@ -16,6 +16,16 @@ pub type Failure {
 
 Failure is Equal
 pub Failure is Json
+
+internal fn Failure.of(
+  take recipe: Recipe,
+  take results: List<Text>,
+  take fault: Fault,
+) -> Failure {
+  require results.size + 1 == recipe.steps.size
+
+  Failure { recipe, results, fault }
+}
 
 // Returns the name of the operation that's at fault.
 pub fn Failure.operation(self) -> Str { @recipe.steps[@results.size].operation.name }
@@ -34,8 +44,12 @@ fn runs_to_confirm(fault: Fault) -> Int {
 }
 
 // `unconfirmed` has each fault that a run had, apart from the failure's own, with the position of
-// its step.
-internal data Trial { failure: Failure?, unconfirmed: Set<(Size, Fault)> }
+// its step, and gives the results before it.
+internal data Trial {
+  failure: Failure?,
+  last_run: Run,
+  unconfirmed: Map<(Size, Fault), List<Text>>,
+}
 
 // Runs a recipe several times. It's a Failure if every run gets to its last step and has the fault
 // there.
@@ -52,21 +66,22 @@ internal fn reproduce<Value: Copy + Owned + Shown, E: Copy>(
   claim if succeeds and result.failure is some(failure) { was_seen<Value>(failure) }
   claim if succeeds and result.failure is none { was_ruled_out<Value>(recipe, fault) }
 
-  var runs_left = runs_to_confirm(fault), unconfirmed = Set<(Size, Fault)>()
+  var runs_left = runs_to_confirm(fault), unconfirmed = Map<(Size, Fault), List<Text>>()
   loop {
     rerun = run(interface, recipe, perform)
-    :faulty(faults) = rerun.ending else break
-    for met in faults { unconfirmed.put((rerun.results.size, met)) }
-    if rerun.results.size + 1 != recipe.steps.size or not faults.has(fault) { break }
+    faults = rerun.faults()
+    for met in faults { unconfirmed[(rerun.results.size, met)] = rerun.results }
+    if rerun.results.size + 1 != recipe.steps.size or not faults.has(fault) {
+      return Trial { failure: none, last_run: rerun, unconfirmed }
+    }
 
     runs_left -= 1
     if runs_left <= 0 {
-      unconfirmed.swap_remove((rerun.results.size, copy fault))
-      return Trial { failure: Failure { recipe, results: rerun.results, fault }, unconfirmed }
+      _ = unconfirmed.swap_remove((rerun.results.size, copy fault))
+      failure = Failure { recipe, results: rerun.results, fault }
+      return Trial { failure, last_run: rerun, unconfirmed }
     }
   }
-
-  Trial { failure: none, unconfirmed }
 }
 
 // Whether a run of this very recipe gave these results, and then had this fault.
@@ -131,11 +146,12 @@ spec fn was_tried<Value: Copy + Owned + Shown>(
 
 // Shortens a failure until no step's result can be replaced by a seed or an earlier result.
 // `notice` gets each other fault that's met on the way, with a recipe that ends where it struck.
+// Those have only been seen once.
 internal fn trim<Value: Copy + Owned + Shown, E: Copy>(
   interface: Interface<Value>,
   failure: Failure,
   perform: concurrent fn(Str, [Value]) -> Outcome<Value> fails E,
-  notice: fn(Recipe, Fault) fails E | Interrupted,
+  notice: fn(Failure) fails E | Interrupted,
 ) -> Failure fails E | Interrupted {
   claim if succeeds {
     result == failure or (is_shorter_form(result, failure) and was_seen<Value>(result))
@@ -163,7 +179,7 @@ fn drop_step<Value: Copy + Owned + Shown, E: Copy>(
   interface: Interface<Value>,
   failure: Failure,
   perform: concurrent fn(Str, [Value]) -> Outcome<Value> fails E,
-  notice: fn(Recipe, Fault) fails E | Interrupted,
+  notice: fn(Failure) fails E | Interrupted,
 ) -> Failure? fails E | Interrupted {
   claim if succeeds and result is some(shorter) {
     is_shorter_form(shorter, failure) and was_seen<Value>(shorter)
@@ -181,8 +197,13 @@ fn drop_step<Value: Copy + Owned + Shown, E: Copy>(
 
       candidate = failure.recipe.without(gone, substitute)
       trial = reproduce(interface, candidate, failure.fault, perform)
-      for (struck, fault) in trial.unconfirmed {
-        notice(candidate.leading_to(candidate.steps[struck]), fault)
+      for (struck, fault), results in trial.unconfirmed {
+        step = candidate.steps[struck]
+        notice(Failure {
+          recipe: candidate.leading_to(step),
+          results: candidate.needed_by(step.arguments).map(earlier => results[earlier]),
+          fault,
+        })
       }
 
       if trial.failure is some(shorter) { return shorter }

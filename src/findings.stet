@@ -45,26 +45,27 @@ internal fn has_as_short(failures: Failures, key: (Text, Fault), length: Size) -
   failures.get(key) is some(known) and known.recipe.steps.size <= length
 }
 
-// Confirms and trims a recipe whose last step had this fault, and then does the same for the faults
+// Confirms and trims a failure that has been seen once, and then does the same for the faults
 // that trimming meets. Those are confirmed at once, so that only one recipe for each has to wait.
 internal fn Findings.investigate<Value: Copy + Owned + Shown, E: Copy>(
   edit self,
   interface: Interface<Value>,
-  recipe: Recipe,
-  fault: Fault,
+  sighting: Failure,
   perform: concurrent fn(Str, [Value]) -> Outcome<Value> fails E,
 ) fails E | Interrupted {
   claim if succeeds { @adds_only_reportable(interface, old self) }
 
   var untrimmed: Failures = Map()
-  @confirm(interface, recipe, fault, edit untrimmed, perform)
+  @confirm(interface, sighting, edit untrimmed, perform)
   while not untrimmed.is_empty() {
     invariant @adds_only_reportable(interface, old self)
     invariant every _, failure in untrimmed { was_seen<Value>(failure) }
 
     key = copy untrimmed.key_at(0)
-    trimmed = trim(interface, copy untrimmed[key], perform, (tried, met) => {
-      if @admit(tried, met, untrimmed) { @confirm(interface, tried, met, edit untrimmed, perform) }
+    trimmed = trim(interface, copy untrimmed[key], perform, met => {
+      if @admit(met.recipe, met.fault, untrimmed) {
+        @confirm(interface, met, edit untrimmed, perform)
+      }
     })
 
     // Trimming may have met this very fault at an earlier step, in a recipe that's shorter still.
@@ -93,20 +94,28 @@ fn Findings.admit(edit self, recipe: Recipe, fault: Fault, untrimmed: Failures) 
 fn Findings.confirm<Value: Copy + Owned + Shown, E: Copy>(
   edit self,
   interface: Interface<Value>,
-  recipe: Recipe,
-  fault: Fault,
+  sighting: Failure,
   edit untrimmed: Failures,
   perform: concurrent fn(Str, [Value]) -> Outcome<Value> fails E,
 ) fails E | Interrupted {
-  if reproduce(interface, recipe, fault, perform).failure is some(failure) {
+  (recipe, fault) = (sighting.recipe, sighting.fault)
+  trial = reproduce(interface, recipe, fault, perform)
+  if trial.failure is some(failure) {
     untrimmed[(copy failure.operation(), copy fault)] = failure
   } else {
-    @note_flake(Flake { recipe, fault })
+    cause = recipe.steps[trial.last_run.departure_from(sighting.results)].operation.name
+    earlier_cause = if cause != sighting.operation() { some(copy cause) } else { none }
+    @note_flake(Flake { recipe, fault, earlier_cause })
   }
 }
 
-// Keeps the first flake for each operation and fault.
+// Keeps the first flake for each operation and fault, or the first that the operation itself
+// caused.
 internal fn Findings.note_flake(edit self, take flake: Flake) {
   key = (copy flake.recipe.last_operation(), copy flake.fault)
-  if not @flakes.has(key) { @flakes[key] = flake }
+  if @flakes.get(key) is some(known) {
+    if known.earlier_cause is none or flake.earlier_cause is not none { return }
+  }
+
+  @flakes[key] = flake
 }

@@ -164,7 +164,7 @@ internal fn Pool.printed_arguments<Value: Owned + Shown>(self, step: Step) -> Li
   })
 }
 
-fn Pool.results_before<Value: Owned + Shown>(self, step: Step) -> List<Text> {
+internal fn Pool.results_before<Value: Owned + Shown>(self, step: Step) -> List<Text> {
   @history.needed_by(step.arguments).map(at => @text_at(at))
 }
 

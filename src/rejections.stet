@@ -17,10 +17,5 @@ pub spec fn was_rejected<Value: Copy + Owned + Shown>(saved: RejectionTest) -> B
 // Returns the position of the first step that did something else in a run, if any did.
 internal fn RejectionTest.first_change(self, rerun: Run) -> Size? {
   if rerun.results == @results and rerun.ending is :rejected { return none }
-
-  for at, text in @results {
-    if rerun.results.get(at) != text { return at }
-  }
-
-  @results.size
+  rerun.departure_from(@results)
 }

@@ -13,6 +13,15 @@ internal fn Run.faults(self) -> List<Fault> {
   if @ending is :faulty(faults) { faults } else { [] }
 }
 
+// Returns the position of the first step that didn't give these results, or of the one after them.
+internal fn Run.departure_from(self, recorded: [Text]) -> Size {
+  for at, text in recorded {
+    if @results.get(at) != text { return at }
+  }
+
+  recorded.size
+}
+
 // The interface has to have the recipe's seeds.
 internal fn run<Value: Copy + Owned + Shown, E: Copy>(
   interface: Interface<Value>,

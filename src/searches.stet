@@ -4,13 +4,14 @@ import random { Rng }
 import tasks
 
 import ./calls { Interrupted, Outcome, Product, attempt }
+import ./failures { Failure }
 import ./findings { Findings, has_as_short, is_reportable }
 import ./interfaces { Interface }
 import ./pools { Pool }
 import ./recipes { Kind, Operation, Source, Step, is_supplied }
 import ./regressions { RegressionTest, find_regression, was_confirmed }
 import ./rejections { RejectionTest, was_rejected }
-import ./reports { Flake, Report, Unsupplied, avoids_flakes, flaky_operations, without_flaky }
+import ./reports { Flake, Report, Unsupplied, avoids_causes, flake_causes, without_flaky }
 import ./runs { run }
 import ./schedules { Progress, Tally, pick }
 import ./shortlists { Shortlist }
@@ -154,7 +155,9 @@ fn Search.take_turn<Value: Copy + Owned + Shown, E: Copy>(
 
         key = (copy step.operation.name, copy fault)
         if has_as_short(@findings.failures, key, @pool.length_of(step)) { continue }
-        @findings.investigate(@interface, @pool.history.leading_to(step), fault, perform)
+
+        sighting = Failure.of(@pool.history.leading_to(step), @pool.results_before(step), fault)
+        @findings.investigate(@interface, sighting, perform)
       }
     }
   }
@@ -260,7 +263,7 @@ fn Search.confirm_rejections<Value: Copy + Owned + Shown, E: Copy>(
 ) -> List<RejectionTest> fails E | Interrupted {
   claim if succeeds {
     every saved in result {
-      was_rejected<Value>(saved) and avoids_flakes(saved.recipe, @findings.flakes.values())
+      was_rejected<Value>(saved) and avoids_causes(saved.recipe, @findings.flakes.values())
     }
   }
 
@@ -270,7 +273,7 @@ fn Search.confirm_rejections<Value: Copy + Owned + Shown, E: Copy>(
     var tests = List<RejectionTest>()
     for name, _ in @interface.operations { tests += @choose_rejections(name, perform) }
 
-    flaky = flaky_operations(@findings.flakes.values())
+    flaky = flake_causes(@findings.flakes.values())
     if tests.all(saved => not saved.recipe.calls_any(flaky)) { return tests }
   }
 }
@@ -289,7 +292,7 @@ fn Search.choose_rejections<Value: Copy + Owned + Shown, E: Copy>(
   claim identical(@findings.failures, old @findings.failures)
 
   var tests = Map<List<Text>, RejectionTest>(), lapses = Map<Text, Int>()
-  var avoided = flaky_operations(@findings.flakes.values())
+  var avoided = flake_causes(@findings.flakes.values())
   for step in @pool.rejected_calls(operation) {
     if tests.size >= @options.rejections_per_operation { break }
     if @pool.history.leading_to(step).calls_any(avoided) { continue }
@@ -352,7 +355,7 @@ fn Search.report(
   take rejection_tests: List<RejectionTest>,
 ) -> Report {
   proved require every saved in rejection_tests {
-    avoids_flakes(saved.recipe, @findings.flakes.values())
+    avoids_causes(saved.recipe, @findings.flakes.values())
   }
 
   claim every failure in result.failures {
