@@ -1,6 +1,6 @@
 // Searches with a seed of 10 MB, to catch work for each call that grows with a seed's size.
 
-import discoverer { Interface, Outcome }
+import discoverer { Interface, Options, Outcome }
 import tasks
 
 type Value = number(Int) | text(Text)
@@ -31,6 +31,39 @@ fn reads_bytes_quickly() -> Bool {
   "{report}" == "byte_at: 9996 passed, 0 rejected, 0 failed\n20 regression tests"
 }
 
+fn mix(arguments: [Value], rejects: Bool) -> Outcome<Value> {
+  sum = arguments.sum(value => if value is :number(number) { number } else { 1 })
+  if rejects and sum % 2 == 0 { :rejected } else { :returned(:number(sum % 1_000_003)) }
+}
+
+// Tries the other ways in which a turn can meet a large seed: one of several, twice in a call, in
+// the recipe of an argument, and in a call that's rejected.
+fn is_quick_every_way() -> Bool {
+  shapes: List<List<Str>> = [["number", "document"], ["document", "number", "document"]]
+  var is_quick = true
+  for kinds in shapes {
+    for (documents, result, rejects) in [
+      (3, "sum", false),
+      (1, "number", false),
+      (1, "sum", true),
+    ] {
+      var interface = with_seeds(documents)
+      interface.add_operation("mix", kinds, result)
+
+      // Running a test again does still cost a copy of each seed.
+      options = Options { tests_per_operation: 1, rejections_per_operation: 1 }
+      _ = tasks.isolated(few_seconds, f: () => {
+        discoverer.discover(interface, (_, arguments) => mix(arguments, rejects), options)
+      }) catch tasks.StopReport(_) {
+        Console.print("slow: {kinds} to {result}, with {documents} documents, rejects: {rejects}")
+        is_quick = false
+      }
+    }
+  }
+
+  is_quick
+}
+
 fn main() -> u8 {
-  if reads_bytes_quickly() { 0 } else { 1 }
+  if is_quick_every_way() and reads_bytes_quickly() { 0 } else { 1 }
 }
