@@ -3,7 +3,7 @@
 import random { Rng }
 
 import ./calls { Product, unrecorded_text }
-import ./recipes { Kind, Operation, Recipe, Seed, Source, Step, gives, is_supplied }
+import ./recipes { Kind, Operation, Recipe, Seed, Source, Step, is_supplied }
 import ./regressions { RegressionTest }
 import ./rejections { RejectionTest }
 
@@ -11,12 +11,23 @@ import ./rejections { RejectionTest }
 // draws from a large pool would almost never do that.
 const sharing_chance = 0.25
 
+// Names a value by its position among the seeds or the results. Unlike a Source, it's quick to hash
+// however large a seed is.
+internal type Pick = seed(Size) | result(Size)
+
+// A call, with the picks that its arguments stand for.
+internal data Draw { step: Step, picks: List<Pick> }
+
 // The recipes share their steps in one history, which has only calls that passed. A value's own
 // recipe is the part of the history that leads to it.
 internal type Pool<Value: Owned> {
+  internal readonly seeds: List<Frozen<Seed>>,
   internal readonly history: Recipe,
   internal readonly results: List<Value>,
   shelves: Map<Kind, Shelf>,
+
+  // The arguments of each step in the history.
+  picks: List<List<Pick>> = [],
 
   // The positions of the results that are too large to record, and so mustn't be printed here.
   unrecorded: Set<Size> = Set(),
@@ -26,39 +37,46 @@ internal type Pool<Value: Owned> {
   rejected: Map<Text, List<(Size, Step)>> = Map(),
 }
   claim @results.size == @history.steps.size
-  claim every kind, shelf in @shelves { shelf.holds_only(kind, @history.steps) }
+  claim every kind, shelf in @shelves { shelf.holds_only(kind, @seeds, @history.steps) }
   claim every _, calls in @rejected {
     every call in calls { is_supplied(call.1, @history.steps, @history.steps.size) }
   }
 
 // The values of one kind, by the lengths of their shortest known recipes, and by their texts.
-type Shelf { by_length: Map<Size, Set<Source>> = Map(), by_text: Map<Text, Entry> = Map() }
-type Entry { source: Source, length: Size }
+type Shelf { by_length: Map<Size, Set<Pick>> = Map(), by_text: Map<Text, Entry> = Map() }
+type Entry { pick: Pick, length: Size }
 
-spec fn Shelf.has(self, source: Source) -> Bool {
-  any _, sources in @by_length { sources.has(source) }
+spec fn Shelf.has(self, pick: Pick) -> Bool {
+  any _, picks in @by_length { picks.has(pick) }
 }
 
-spec fn Shelf.holds_only(self, kind: Str, steps: [Step]) -> Bool {
-  every source: Source {
-    if @has(source) { gives(source, kind, steps, steps.size) }
+spec fn Shelf.holds_only(self, kind: Str, seeds: [Frozen<Seed>], steps: [Step]) -> Bool {
+  every pick: Pick {
+    if @has(pick) { is_of_kind(pick, kind, seeds, steps) }
   }
 }
 
-fn Shelf.add(edit self, take source: Source, take text: Text, length: Size) {
-  claim every other: Source {
-    if @has(other) { other == old source or (old self).has(other) }
+fn is_of_kind(pick: Pick, kind: Str, seeds: [Frozen<Seed>], steps: [Step]) -> Bool {
+  match pick {
+    :seed(at) => at < seeds.size and seeds[at].kind == kind
+    :result(at) => at < steps.size and steps[at].operation.result == kind
+  }
+}
+
+fn Shelf.add(edit self, pick: Pick, take text: Text, length: Size) {
+  claim every other: Pick {
+    if @has(other) { other == pick or (old self).has(other) }
   }
 
   if @by_text.get(text) is some(longer) { @remove(longer) }
-  @by_length.get_or_insert(length, Set()).add(source)
-  @by_text[text] = Entry { source, length }
+  @by_length.get_or_insert(length, Set()).add(pick)
+  @by_text[text] = Entry { pick, length }
 }
 
 fn Shelf.remove(edit self, entry: Entry) {
-  edit sources = @by_length.get(entry.length) else panic("each entry is filed under its length")
-  sources.swap_remove(entry.source)
-  if sources.is_empty() { _ = @by_length.swap_remove(entry.length) }
+  edit picks = @by_length.get(entry.length) else panic("each entry is filed under its length")
+  picks.swap_remove(entry.pick)
+  if picks.is_empty() { _ = @by_length.swap_remove(entry.length) }
 }
 
 fn Shelf.least_length(self) -> Size { @by_length.keys().min() else panic("no shelf is empty") }
@@ -66,11 +84,11 @@ fn Shelf.least_length(self) -> Size { @by_length.keys().min() else panic("no she
 // Draws a value whose recipe is shorter than `limit`, or else one of the shortest. Its length is
 // drawn first, or the many long recipes would crowd out the seeds.
 fn Shelf.draw(self, limit: Size, edit rng: Rng) -> Entry {
-  claim @has(result.source)
+  claim @has(result.pick)
 
   length = rng.choice(@by_length.keys().filter(other => other < limit)) else @least_length()
-  sources = @by_length.get(length) else panic("the length came from this shelf")
-  Entry { source: sources.key_at(rng.below(sources.size)), length }
+  picks = @by_length.get(length) else panic("the length came from this shelf")
+  Entry { pick: picks.key_at(rng.below(picks.size)), length }
 }
 
 internal fn Pool.new(seeds: [Seed]) -> Pool<Value> {
@@ -78,12 +96,16 @@ internal fn Pool.new(seeds: [Seed]) -> Pool<Value> {
     result.has(kind) == any seed in seeds { seed.kind == kind }
   }
 
+  claim result.seeds.size == seeds.size
+    and every at, seed in seeds { result.seeds[at].value == seed }
+
+  shared_seeds = seeds.map(seed => Frozen.of(seed))
   var shelves = Map<Kind, Shelf>()
-  for seed in seeds {
-    shelves.get_or_insert(seed.kind, Shelf {}).add(:seed(Frozen.of(seed)), seed.text, 0)
+  for at, seed in seeds {
+    shelves.get_or_insert(seed.kind, Shelf {}).add(:seed(at), seed.text, 0)
   }
 
-  Pool { history: Recipe.new(), results: [], shelves }
+  Pool { seeds: shared_seeds, history: Recipe.new(), results: [], shelves }
 }
 
 internal fn Pool.has(self, kind: Str) -> Bool { @shelves.has(kind) }
@@ -99,7 +121,7 @@ internal fn Pool.missing_kinds(self, operation: Operation) -> List<Kind> {
 
 // Keeps the result of a call that passed, if it's new for its kind. A shorter way to a known value
 // takes the old way's place, which keeps later recipes short and leaves more room to extend them.
-internal fn Pool.offer(edit self, take step: Step, take product: Product<Value>) {
+internal fn Pool.offer(edit self, take step: Step, picks: [Pick], take product: Product<Value>) {
   proved require is_supplied(step, @history.steps, @history.steps.size)
 
   // A step is only ever kept beside its own result, and nothing that's kept is changed.
@@ -118,6 +140,7 @@ internal fn Pool.offer(edit self, take step: Step, take product: Product<Value>)
   shelf.add(:result(@results.size), product.text, length)
   if not product.is_recorded { @unrecorded.add(@results.size) }
   @history.push(step)
+  @picks.push(picks)
   @results.push(product.value)
 }
 
@@ -184,8 +207,9 @@ internal fn Pool.length_of(self, step: Step) -> Size { @history.needed_by(step.a
 // Draws the arguments for an operation whose kinds are all in the pool. It may be any call whose
 // recipe fits in `max_length`, and is only longer if each argument is one of the shortest of its
 // kind.
-internal fn Pool.draw(self, operation: Operation, max_length: Size, edit rng: Rng) -> Step {
-  claim result.operation == operation and is_supplied(result, @history.steps, @history.steps.size)
+internal fn Pool.draw(self, operation: Operation, max_length: Size, edit rng: Rng) -> Draw {
+  claim result.step.operation == operation and result.step.arguments == @sources_of(result.picks)
+  claim is_supplied(result.step, @history.steps, @history.steps.size)
 
   var entries = List<Entry>()
   for kind in operation.arguments { entries.push(@shelf(kind).draw(max_length, edit rng)) }
@@ -200,30 +224,34 @@ internal fn Pool.draw(self, operation: Operation, max_length: Size, edit rng: Rn
     }
   }
 
-  var arguments = entries.map(entry => entry.source)
-  if arguments.size > 1 and rng.chance(sharing_chance) {
-    at = rng.below(arguments.size)
-    related = @ingredients(arguments[..at] + arguments[at + 1..], operation.arguments[at])
-    if not related.is_empty() { arguments[at] = related[rng.below(related.size)] }
+  var picks = entries.map(entry => entry.pick)
+  if picks.size > 1 and rng.chance(sharing_chance) {
+    at = rng.below(picks.size)
+    related = @ingredients(picks[..at] + picks[at + 1..], operation.arguments[at])
+    if not related.is_empty() { picks[at] = related[rng.below(related.size)] }
   }
 
-  Step { operation, arguments }
+  Draw { step: Step { operation, arguments: @sources_of(picks) }, picks }
+}
+
+internal fn Pool.sources_of(self, picks: [Pick]) -> List<Source> {
+  picks.map(pick => match pick {
+    :seed(at) => Source.seed(@seeds[at])
+    :result(at) => :result(at)
+  })
 }
 
 // Whether a call on these values fits. Their lengths can't be added up, since they may share steps.
 fn Pool.has_room(self, entries: [Entry], max_length: Size) -> Bool {
-  @history.needed_by(entries.map(entry => entry.source)).size < max_length
+  @history.needed_by(@sources_of(entries.map(entry => entry.pick))).size < max_length
 }
 
 // Lists the values of one kind that are among these arguments, or went into making them.
-fn Pool.ingredients(self, arguments: [Source], kind: Str) -> List<Source> {
-  claim every source in result { gives(source, kind, @history.steps, @history.steps.size) }
+fn Pool.ingredients(self, arguments: [Pick], kind: Str) -> List<Pick> {
+  claim every pick in result { is_of_kind(pick, kind, @seeds, @history.steps) }
 
-  earlier = @history.needed_by(arguments).flat_map(at => @history.steps[at].arguments)
-  (arguments + earlier).filter(source => match source {
-    :seed(seed) => seed.kind == kind
-    :result(at) => @history.steps[at].operation.result == kind
-  })
+  earlier = @history.needed_by(@sources_of(arguments)).flat_map(at => @picks[at])
+  (arguments + earlier).filter(pick => is_of_kind(pick, kind, @seeds, @history.steps))
 }
 
 fn Pool.shelf(self, kind: Str) -> read Shelf {

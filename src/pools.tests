@@ -2,27 +2,35 @@ import ./arithmetic { step_of }
 
 fn product(value: Int) -> Product<Int> { Product { value, text: "{value}" } }
 
+// Offers a call such as "add v0 1". These pools have at most one seed.
+fn offer_call(edit pool: Pool<Int>, line: Str, value: Int) {
+  step = step_of(line)
+  picks =
+    step.arguments.map(source => if source is :result(at) { Pick.result(at) } else { :seed(0) })
+  pool.offer(step, picks, product(value))
+}
+
 // Returns a pool of the numbers from 1 to `top`, each made by adding 1 to the one before.
 fn counted_to(top: Int) -> Pool<Int> {
   var pool = Pool<Int>.new([Seed { kind: "number", text: "1" }])
-  pool.offer(step_of("add 1 1"), product(2))
-  for number in 3..=top { pool.offer(step_of("add v{number - 3} 1"), product(number)) }
+  offer_call(edit pool, "add 1 1", 2)
+  for number in 3..=top { offer_call(edit pool, "add v{number - 3} 1", number) }
   pool
 }
 
 test "a known value is only kept again by a shorter recipe" {
   var pool = counted_to(4)
-  pool.offer(step_of("halve v0"), product(1))
-  pool.offer(step_of("add 1 v0"), product(3))
+  offer_call(edit pool, "halve v0", 1)
+  offer_call(edit pool, "add 1 v0", 3)
   expect pool.results == [2, 3, 4]
 
-  pool.offer(step_of("add v0 v0"), product(4))
+  offer_call(edit pool, "add v0 v0", 4)
   expect pool.results == [2, 3, 4, 4]
 
   // The longer way to 4 is no longer drawn.
   var rng = random.new(1)
   for _ in 0..100 {
-    expect pool.draw(step_of("negate 1").operation, 9, edit rng) != step_of("negate v2")
+    expect pool.draw(step_of("negate 1").operation, 9, edit rng).step != step_of("negate v2")
   }
 }
 
@@ -30,7 +38,7 @@ test "a value of another kind is new, even if it prints alike" {
   var pool = counted_to(2)
   expect not pool.has("index")
   operation = Operation { name: "start", arguments: [], result: "index" }
-  pool.offer(Step { operation, arguments: [] }, product(1))
+  pool.offer(Step { operation, arguments: [] }, [], product(1))
   expect pool.has("index") and pool.results == [2, 1]
 }
 
@@ -38,7 +46,7 @@ test "draws reach every length up to the limit, and none beyond it" {
   pool = counted_to(20)
   var rng = random.new(1), lengths = Set<Size>()
   for _ in 0..200 {
-    lengths.add(pool.length_of(pool.draw(step_of("add 1 1").operation, 5, edit rng)))
+    lengths.add(pool.length_of(pool.draw(step_of("add 1 1").operation, 5, edit rng).step))
   }
 
   expect lengths.keys().sorted() == [1, 2, 3, 4, 5]
@@ -46,9 +54,9 @@ test "draws reach every length up to the limit, and none beyond it" {
 
 test "the limit gives way to an argument that has no shorter recipe" {
   var pool = Pool<Int>.new([]), rng = random.new(each(0..10))
-  pool.offer(step_of("one"), product(1))
-  pool.offer(step_of("negate v0"), product(-1))
-  expect pool.draw(step_of("add 1 1").operation, 1, edit rng) == step_of("add v0 v0")
+  offer_call(edit pool, "one", 1)
+  offer_call(edit pool, "negate v0", -1)
+  expect pool.draw(step_of("add 1 1").operation, 1, edit rng).step == step_of("add v0 v0")
 }
 
 type Limit = Int where 0 <= it <= 8
@@ -56,10 +64,10 @@ type Limit = Int where 0 <= it <= 8
 // Builds a pool with no seeds, in which each step adds two earlier results, or starts afresh.
 fn tangled(picks: [(u8, u8)]) -> Pool<Int> {
   var pool = Pool<Int>.new([])
-  pool.offer(step_of("start"), product(0))
+  offer_call(edit pool, "start", 0)
   for at, (left, right) in picks {
     line = if left % 4 == 3 { "start" } else { "add v{left % (at + 1)} v{right % (at + 1)}" }
-    pool.offer(step_of(line), product(at + 1))
+    offer_call(edit pool, line, at + 1)
   }
 
   pool
@@ -82,7 +90,7 @@ test "every call whose recipe fits is drawn, and a longer one has only the short
   allowed.add_all(expected)
   var rng = random.new(1), drawn = Set<Step>(), draws = 0
   while draws < 200 or (draws < 5000 and not drawn.has_all(expected)) {
-    drawn.add(pool.draw(step_of("add 1 1").operation, max_length, edit rng))
+    drawn.add(pool.draw(step_of("add 1 1").operation, max_length, edit rng).step)
     draws += 1
   }
 

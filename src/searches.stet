@@ -7,14 +7,15 @@ import ./calls { Interrupted, Outcome, Product, attempt }
 import ./failures { Failure }
 import ./findings { Findings, has_as_short, is_reportable }
 import ./interfaces { Interface }
-import ./pools { Pool }
-import ./recipes { Kind, Operation, Source, Step, is_supplied }
+import ./pools { Draw, Pick, Pool }
+import ./recipes { Kind, Operation, Step, is_supplied }
 import ./regressions { RegressionTest, find_regression, was_confirmed }
 import ./rejections { RejectionTest, was_rejected }
 import ./reports { Flake, Report, Unsupplied, avoids_causes, flake_causes, without_flaky }
 import ./runs { run }
 import ./schedules { Progress, Tally, pick }
 import ./shortlists { Shortlist }
+import ./stocks { Stock }
 
 pub type Positive = Int where it >= 1
 
@@ -54,9 +55,10 @@ type Search<Value: Copy + Owned + Shown> {
   progress: List<Progress>,
   shortlists: List<Shortlist>,
   pool: Pool<Value>,
+  stock: Stock<Value>,
   rng: Rng,
   ready: List<Size> = [],
-  tried: Set<(Size, List<Source>)> = Set(),
+  tried: Set<(Size, List<Pick>)> = Set(),
   findings: Findings = Findings.new(),
 }
 
@@ -81,7 +83,7 @@ pub fn discover<Value: Copy + Owned + Shown, E: Copy>(
   claim if succeeds { result.lists_unsupplied(interface) }
 
   // The pool is only offered a call that has just passed, so no other is ever extended.
-  claim before Pool<Value>.offer(pool, step, product) {
+  claim before Pool<Value>.offer(pool, step, _, product) {
     last attempt<Value>(_, operation, arguments) returned :passed(made)
       and operation == step.operation.name
       and interface.are_named_by(arguments, step, pool.results)
@@ -95,6 +97,7 @@ pub fn discover<Value: Copy + Owned + Shown, E: Copy>(
     progress: List.filled(interface.operations.size, Progress {}),
     shortlists: List.filled(interface.operations.size, Shortlist.new(options.tests_per_operation)),
     pool: Pool<Value>.new(interface.seeds.keys()),
+    stock: Stock<Value>.new(interface),
     rng: random.new(options.random_seed),
   }
 
@@ -135,7 +138,7 @@ fn Search.take_turn<Value: Copy + Owned + Shown, E: Copy>(
   claim identical(@interface, old @interface)
   claim if succeeds and (old self).tracks_kinds() { @tracks_kinds() }
 
-  step = @draw_untried(chosen) else {
+  Draw { step, picks } = @draw_untried(chosen) else {
     @progress[chosen].idle_turns += 1
 
     // There's no call to notice a cancel, and there may never be another.
@@ -143,11 +146,12 @@ fn Search.take_turn<Value: Copy + Owned + Shown, E: Copy>(
     return
   }
 
-  arguments = @interface.arguments_of(step, @pool.results)
+  arguments = @stock.lend(picks, @pool.results)
   attempted = attempt(@interface, step.operation.name, arguments, perform)
+  @stock.take_back(picks, arguments)
   @progress[chosen].record(attempted)
   match take attempted {
-    :passed(product) => @keep(chosen, step, product)
+    :passed(product) => @keep(chosen, step, picks, product)
     :rejected => if @pool.can_record(step) { @pool.note_rejected(step) }
     :faulty(faults) => {
       for fault in faults {
@@ -166,7 +170,13 @@ fn Search.take_turn<Value: Copy + Owned + Shown, E: Copy>(
 }
 
 // Offers a call that passed to its operation's shortlist, and to the pool.
-fn Search.keep(edit self, chosen: Size, take step: Step, take product: Product<Value>) {
+fn Search.keep(
+  edit self,
+  chosen: Size,
+  take step: Step,
+  picks: [Pick],
+  take product: Product<Value>,
+) {
   proved require is_supplied(step, @pool.history.steps, @pool.history.steps.size)
 
   claim every kind: Kind {
@@ -191,19 +201,20 @@ fn Search.keep(edit self, chosen: Size, take step: Step, take product: Product<V
   // A kind's first value is kept at any size, so that the limits leave no operation unsupplied.
   if not is_small and not is_new_kind { return }
 
-  @pool.offer(step, product)
+  @pool.offer(step, picks, product)
   if is_new_kind { @update_ready() }
 }
 
-fn Search.draw_untried(edit self, chosen: Size) -> Step? {
-  claim if result is some(step) {
+fn Search.draw_untried(edit self, chosen: Size) -> Draw? {
+  claim if result is some(Draw { step, picks }) {
     step.operation == @operations[chosen]
+      and step.arguments == @pool.sources_of(picks)
       and is_supplied(step, @pool.history.steps, @pool.history.steps.size)
   }
 
   for _ in 0..draws_per_turn {
-    step = @pool.draw(@operations[chosen], @options.max_length, edit @rng)
-    if @tried.put((chosen, step.arguments)) { return step }
+    draw = @pool.draw(@operations[chosen], @options.max_length, edit @rng)
+    if @tried.put((chosen, draw.picks)) { return draw }
   }
 
   none
