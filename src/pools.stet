@@ -18,6 +18,16 @@ internal type Pick = seed(Size) | result(Size)
 // A call, with the picks that its arguments stand for.
 internal data Draw { step: Step, picks: List<Pick> }
 
+// Whether these sources name the very values that were picked.
+internal spec fn stand_for(sources: [Source], picks: [Pick], seeds: [Frozen<Seed>]) -> Bool {
+  sources.size == picks.size and every position, pick in picks {
+    match pick {
+      :seed(at) => at < seeds.size and sources[position] == :seed(seeds[at])
+      :result(at) => sources[position] == :result(at)
+    }
+  }
+}
+
 // The recipes share their steps in one history, which has only calls that passed. A value's own
 // recipe is the part of the history that leads to it.
 internal type Pool<Value: Owned> {
@@ -208,18 +218,29 @@ internal fn Pool.length_of(self, step: Step) -> Size { @history.needed_by(step.a
 // recipe fits in `max_length`, and is only longer if each argument is one of the shortest of its
 // kind.
 internal fn Pool.draw(self, operation: Operation, max_length: Size, edit rng: Rng) -> Draw {
-  claim result.step.operation == operation and result.step.arguments == @sources_of(result.picks)
+  claim result.step.operation == operation
+    and stand_for(result.step.arguments, result.picks, @seeds)
   claim is_supplied(result.step, @history.steps, @history.steps.size)
 
   var entries = List<Entry>()
-  for kind in operation.arguments { entries.push(@shelf(kind).draw(max_length, edit rng)) }
+  for done, kind in operation.arguments {
+    invariant entries.size == done and @are_of_kinds(entries, operation.arguments)
+
+    entries.push(@shelf(kind).draw(max_length, edit rng))
+  }
 
   // The arguments give way one by one, so the last keeps most of the room.
   var order = List.filled_by(entries.size, at => at)
   rng.shuffle(edit order)
   for at in order {
+    invariant entries.size == operation.arguments.size
+      and @are_of_kinds(entries, operation.arguments)
+
     shelf = @shelf(operation.arguments[at])
     while entries[at].length > shelf.least_length() and not @has_room(entries, max_length) {
+      invariant entries.size == operation.arguments.size
+        and @are_of_kinds(entries, operation.arguments)
+
       entries[at] = shelf.draw(entries[at].length, edit rng)
     }
   }
@@ -231,10 +252,29 @@ internal fn Pool.draw(self, operation: Operation, max_length: Size, edit rng: Rn
     if not related.is_empty() { picks[at] = related[rng.below(related.size)] }
   }
 
-  Draw { step: Step { operation, arguments: @sources_of(picks) }, picks }
+  Draw { step: @step_of(operation, picks), picks }
 }
 
-internal fn Pool.sources_of(self, picks: [Pick]) -> List<Source> {
+spec fn Pool.are_of_kinds(self, entries: [Entry], kinds: [Kind]) -> Bool {
+  every at, entry in entries {
+    at < kinds.size and is_of_kind(entry.pick, kinds[at], @seeds, @history.steps)
+  }
+}
+
+fn Pool.step_of(self, operation: Operation, picks: [Pick]) -> Step {
+  proved require picks.size == operation.arguments.size and every at, pick in picks {
+    is_of_kind(pick, operation.arguments[at], @seeds, @history.steps)
+  }
+
+  claim result.operation == operation and stand_for(result.arguments, picks, @seeds)
+  claim is_supplied(result, @history.steps, @history.steps.size)
+
+  Step { operation, arguments: @sources_of(picks) }
+}
+
+fn Pool.sources_of(self, picks: [Pick]) -> List<Source> {
+  claim stand_for(result, picks, @seeds)
+
   picks.map(pick => match pick {
     :seed(at) => Source.seed(@seeds[at])
     :result(at) => :result(at)

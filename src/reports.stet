@@ -44,13 +44,15 @@ pub spec fn avoids_flakes(recipe: Recipe, flakes: [Flake]) -> Bool {
   }
 }
 
+spec fn cause_of(flake: Flake) -> Text? {
+  flake.earlier_cause else flake.recipe.steps.last()?.operation.name
+}
+
 // Whether a recipe calls no operation that caused a flake.
 pub spec fn avoids_causes(recipe: Recipe, flakes: [Flake]) -> Bool {
   every flake in flakes {
     if counts(flake) {
-      every step in recipe.steps {
-        step.operation.name != (flake.earlier_cause else flake.recipe.steps.last()?.operation.name)
-      }
+      every step in recipe.steps { step.operation.name != cause_of(flake) }
     }
   }
 }
@@ -88,6 +90,10 @@ fn flaky_operations(flakes: [Flake]) -> Set<Text> {
 // A steady operation's sure fault looks flaky after a flaky step, and that mustn't cost it its
 // rejection tests. So those only avoid these operations.
 internal fn flake_causes(flakes: [Flake]) -> Set<Text> {
+  claim every flake in flakes {
+    if counts(flake) { cause_of(flake) is some(name) and result.has(name) }
+  }
+
   var causes = Set<Text>()
   for flake in flakes {
     if not flake.ran_away() {

@@ -7,7 +7,7 @@ import ./calls { Interrupted, Outcome, Product, attempt }
 import ./failures { Failure }
 import ./findings { Findings, has_as_short, is_reportable }
 import ./interfaces { Interface }
-import ./pools { Draw, Pick, Pool }
+import ./pools { Draw, Pick, Pool, stand_for }
 import ./recipes { Kind, Operation, Step, is_supplied }
 import ./regressions { RegressionTest, find_regression, was_confirmed }
 import ./rejections { RejectionTest, was_rejected }
@@ -104,7 +104,7 @@ pub fn discover<Value: Copy + Owned + Shown, E: Copy>(
   search.update_ready()
   for _ in 0..options.turns {
     invariant identical(search.interface, interface)
-    invariant search.tracks_kinds()
+    invariant search.tracks_kinds() and search.has_its_seeds()
     invariant every _, failure in search.findings.failures { is_reportable(interface, failure) }
 
     chosen = pick(search.ready, search.progress, edit search.rng) else break
@@ -129,13 +129,21 @@ spec fn Search.tracks_kinds(self) -> Bool {
     }
 }
 
+// Whether a seed's position means the same to the pool, the stock and the interface.
+spec fn Search.has_its_seeds(self) -> Bool {
+  identical(@stock.interface, @interface)
+    and @pool.seeds.size == @interface.seeds.size
+    and every at, seed in @pool.seeds { seed.value == @interface.seeds.key_at(at) }
+}
+
 fn Search.take_turn<Value: Copy + Owned + Shown, E: Copy>(
   edit self,
   chosen: Size,
   perform: concurrent fn(Str, [Value]) -> Outcome<Value> fails E,
 ) fails E | Interrupted {
+  proved require @has_its_seeds()
   claim if succeeds { @findings.adds_only_reportable(@interface, old @findings) }
-  claim identical(@interface, old @interface)
+  claim identical(@interface, old @interface) and @has_its_seeds()
   claim if succeeds and (old self).tracks_kinds() { @tracks_kinds() }
 
   Draw { step, picks } = @draw_untried(chosen) else {
@@ -147,6 +155,7 @@ fn Search.take_turn<Value: Copy + Owned + Shown, E: Copy>(
   }
 
   arguments = @stock.lend(picks, @pool.results)
+  prove @interface.are_named_by(arguments, step, @pool.results)
   attempted = attempt(@interface, step.operation.name, arguments, perform)
   @stock.take_back(picks, arguments)
   @progress[chosen].record(attempted)
@@ -208,7 +217,7 @@ fn Search.keep(
 fn Search.draw_untried(edit self, chosen: Size) -> Draw? {
   claim if result is some(Draw { step, picks }) {
     step.operation == @operations[chosen]
-      and step.arguments == @pool.sources_of(picks)
+      and stand_for(step.arguments, picks, @pool.seeds)
       and is_supplied(step, @pool.history.steps, @pool.history.steps.size)
   }
 
@@ -282,7 +291,11 @@ fn Search.confirm_rejections<Value: Copy + Owned + Shown, E: Copy>(
 
   loop {
     var tests = List<RejectionTest>()
-    for name, _ in @interface.operations { tests += @choose_rejections(name, perform) }
+    for name, _ in @interface.operations {
+      invariant every saved in tests { was_rejected<Value>(saved) }
+
+      tests += @choose_rejections(name, perform)
+    }
 
     flaky = flake_causes(@findings.flakes.values())
     if tests.all(saved => not saved.recipe.calls_any(flaky)) { return tests }
