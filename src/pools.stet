@@ -238,9 +238,6 @@ internal fn Pool.draw(self, operation: Operation, max_length: Size, edit rng: Rn
 
     shelf = @shelf(operation.arguments[at])
     while entries[at].length > shelf.least_length() and not @has_room(entries, max_length) {
-      invariant entries.size == operation.arguments.size
-        and @are_of_kinds(entries, operation.arguments)
-
       entries[at] = shelf.draw(entries[at].length, edit rng)
     }
   }

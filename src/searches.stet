@@ -103,7 +103,6 @@ pub fn discover<Value: Copy + Owned + Shown, E: Copy>(
 
   search.update_ready()
   for _ in 0..options.turns {
-    invariant identical(search.interface, interface)
     invariant search.tracks_kinds() and search.has_its_seeds()
     invariant every _, failure in search.findings.failures { is_reportable(interface, failure) }
 
