@@ -43,7 +43,7 @@
 - A comma in a seed is only inside brackets if a pair of one shape encloses it, so `(a, b` and `[1, 2)` are quoted.
 - Whether a call had its whole allowance of memory is measured just after it's stopped. So memory that another task frees at that very moment counts as having been there.
 - A result whose printing panics is a panic of its operation.
-- Results that are too large to record all count as printing the same. So a failure that goes through one can be called fixed, and accepted as a test, though that result has changed unseen.
+- Results that are too large to record all count as printing the same. So a test that accepting makes through one can't see it change.
 - An interface whose `tasks.Limits` sets neither time nor memory gets both defaults.
 - Two operations or checks with one name are refused, and so are two seeds of one kind that print alike.
 - A saved test names a seed by its kind and text. It fails as outdated if that seed or one of its operations has gone, or the operation's kinds have changed.

@@ -83,6 +83,10 @@ test "a large result that's slow to print blames no operation" {
   expect report.failures.is_empty() and report.tallies["make"] == Tally { passed: 1, unrecorded: 1 }
 }
 
+fn endless_or(outcome: Outcome<Page>, operation: Str) -> Outcome<Page> {
+  if operation == "make" { :returned(Page { manner: :grows }) } else { outcome }
+}
+
 test "a result that's too large to record is in no test, but a failure can go through it" {
   sim.allow_panics(100)
   (outcome, last_line) =
@@ -97,9 +101,8 @@ test "a result that's too large to record is in no test, but a failure can go th
   )
 
   expect report.failures.all(failure => failure.results == ["(too large to record)"])
-  checked = discoverer.recheck(pages(), (operation, _) => {
-    if operation == "make" { :returned(Page { manner: :grows }) } else { outcome }
-  }, Suite.from_report(report))
+  checked =
+    discoverer.recheck(pages(), (name, _) => endless_or(outcome, name), Suite.from_report(report))
 
   expect "{checked}".lines().last() == last_line
 }
@@ -116,4 +119,20 @@ test "results that are too large to record count toward max_runaways" {
   )
 
   expect report.tallies["make"] == Tally { passed: 2, unrecorded: 2 }
+}
+
+test "a failure through a result that's too large to record is never called fixed" {
+  sim.allow_panics(100)
+  mended = Outcome<Page>.returned(Page {})
+  report = discoverer.discover(pages(), (name, _) => endless_or(:failed("bad"), name), Options {
+    turns: 20,
+  })
+
+  checked =
+    discoverer.recheck(pages(), (name, _) => endless_or(mended, name), Suite.from_report(report))
+  expect "{checked}".starts_with("1 changed, blaming use:")
+
+  again =
+    discoverer.recheck(pages(), (name, _) => endless_or(mended, name), checked.accept(["use"]))
+  expect "{again}" == "1 passed"
 }

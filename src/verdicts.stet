@@ -1,6 +1,6 @@
 // Rechecks one entry of a suite, and judges what it does now.
 
-import ./calls { Fault, Interrupted, Outcome }
+import ./calls { Fault, Interrupted, Outcome, unrecorded_text }
 import ./interfaces { Interface }
 import ./recipes { Recipe, legible }
 import ./regressions { Change, RegressionTest, can_take, is_listed }
@@ -129,6 +129,7 @@ pub spec fn passes(entry: Entry, rerun: Run) -> Bool {
 spec fn fixes(entry: Entry, rerun: Run) -> Bool {
   entry is :failure(failure)
     and rerun.ending is not :faulty(_)
+    and not failure.results.has(unrecorded_text)
     and every at, text in failure.results { rerun.results.get(at) == text }
 }
 
@@ -169,7 +170,10 @@ pub fn Rechecked.verdict(self) -> Verdict {
   if not differing_steps(@entry, rerun).is_empty() { return :changed }
 
   prove not differs(@entry, rerun, rerun.results.size)
-  if @entry is :failure(_) { :fixed } else { :passed }
+  :failure(failure) = @entry else return :passed
+
+  // A result that wasn't recorded may have changed, and then it wasn't the same call that passed.
+  if failure.results.has(unrecorded_text) { :changed } else { :fixed }
 }
 
 // Returns the result of each step that passed in the first run.
