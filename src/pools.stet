@@ -189,11 +189,12 @@ internal fn Pool.rejection_of<Value: Owned + Shown>(self, step: Step) -> Rejecti
   RejectionTest { recipe: @history.leading_to(step), results: @results_before(step) }
 }
 
-// Says how the values that a call is given print.
-internal fn Pool.printed_arguments<Value: Owned + Shown>(self, step: Step) -> List<Text> {
+// Names the values that a call is given by how they print, as seeds are named. A seed's text is
+// shared, since each of an operation's rejection tests may have the same large one.
+internal fn Pool.printed_arguments<Value: Owned + Shown>(self, step: Step) -> List<Frozen<Seed>> {
   step.arguments.map(source => match source {
-    :seed(seed) => copy seed.text
-    :result(at) => @text_at(at)
+    :seed(seed) => seed
+    :result(at) => Frozen.of(Seed { kind: @history.steps[at].operation.result, text: @text_at(at) })
   })
 }
 

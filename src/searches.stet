@@ -8,7 +8,7 @@ import ./failures { Failure }
 import ./findings { Findings, has_as_short, is_reportable }
 import ./interfaces { Interface }
 import ./pools { Draw, Pick, Pool, stand_for }
-import ./recipes { Kind, Operation, Step, is_supplied }
+import ./recipes { Kind, Operation, Seed, Step, is_supplied }
 import ./regressions { RegressionTest, find_regression, was_confirmed }
 import ./rejections { RejectionTest, was_rejected }
 import ./reports { Flake, Report, Unsupplied, avoids_causes, flake_causes, without_flaky }
@@ -314,7 +314,7 @@ fn Search.choose_rejections<Value: Copy + Owned + Shown, E: Copy>(
 
   claim identical(@findings.failures, old @findings.failures)
 
-  var tests = Map<List<Text>, RejectionTest>(), lapses = Map<Text, Int>()
+  var tests = Map<List<Frozen<Seed>>, RejectionTest>(), lapses = Map<Text, Int>()
   var avoided = flake_causes(@findings.flakes.values())
   for step in @pool.rejected_calls(operation) {
     if tests.size >= @options.rejections_per_operation { break }
