@@ -2,9 +2,8 @@ import ./arithmetic { step_of }
 
 fn product(value: Int) -> Product<Int> { Product { value, text: "{value}" } }
 
-// Offers a call such as "add v0 1". These pools have at most one seed.
-fn offer_call(edit pool: Pool<Int>, line: Str, value: Int) {
-  step = step_of(line)
+// Offers a call and its result. These pools have at most one seed.
+fn offer_call(edit pool: Pool<Int>, step: Step, value: Int) {
   picks =
     step.arguments.map(source => if source is :result(at) { Pick.result(at) } else { :seed(0) })
   pool.offer(step, picks, product(value))
@@ -13,18 +12,21 @@ fn offer_call(edit pool: Pool<Int>, line: Str, value: Int) {
 // Returns a pool of the numbers from 1 to `top`, each made by adding 1 to the one before.
 fn counted_to(top: Int) -> Pool<Int> {
   var pool = Pool<Int>.new([Seed { kind: "number", text: "1" }])
-  offer_call(edit pool, "add 1 1", 2)
-  for number in 3..=top { offer_call(edit pool, "add v{number - 3} 1", number) }
+  offer_call(edit pool, step_of("add 1 1"), 2)
+  for number in 3..=top {
+    offer_call(edit pool, step_of("add v{number - 3} 1"), number)
+  }
+
   pool
 }
 
 test "a known value is only kept again by a shorter recipe" {
   var pool = counted_to(4)
-  offer_call(edit pool, "halve v0", 1)
-  offer_call(edit pool, "add 1 v0", 3)
+  offer_call(edit pool, step_of("halve v0"), 1)
+  offer_call(edit pool, step_of("add 1 v0"), 3)
   expect pool.results == [2, 3, 4]
 
-  offer_call(edit pool, "add v0 v0", 4)
+  offer_call(edit pool, step_of("add v0 v0"), 4)
   expect pool.results == [2, 3, 4, 4]
 
   // The longer way to 4 is no longer drawn.
@@ -54,8 +56,8 @@ test "draws reach every length up to the limit, and none beyond it" {
 
 test "the limit gives way to an argument that has no shorter recipe" {
   var pool = Pool<Int>.new([]), rng = random.new(each(0..10))
-  offer_call(edit pool, "one", 1)
-  offer_call(edit pool, "negate v0", -1)
+  offer_call(edit pool, step_of("one"), 1)
+  offer_call(edit pool, step_of("negate v0"), -1)
   expect pool.draw(step_of("add 1 1").operation, 1, edit rng).step == step_of("add v0 v0")
 }
 
@@ -64,10 +66,10 @@ type Limit = Int where 0 <= it <= 8
 // Builds a pool with no seeds, in which each step adds two earlier results, or starts afresh.
 fn tangled(picks: [(u8, u8)]) -> Pool<Int> {
   var pool = Pool<Int>.new([])
-  offer_call(edit pool, "start", 0)
+  offer_call(edit pool, step_of("start"), 0)
   for at, (left, right) in picks {
     line = if left % 4 == 3 { "start" } else { "add v{left % (at + 1)} v{right % (at + 1)}" }
-    offer_call(edit pool, line, at + 1)
+    offer_call(edit pool, step_of(line), at + 1)
   }
 
   pool
