@@ -4,6 +4,8 @@
 import json
 import random
 
+import ./support/helpers { CallCounts, Calls }
+
 type Color = red | green | blue
 type Bit = Int where 0 <= it <= 1
 
@@ -247,23 +249,13 @@ test "regression tests have the library's results, and pass once they're saved" 
   for name, tally in report.tallies { expect tested.has(name) == (tally.passed > 0) }
 }
 
-port Meter {
-  count(operation: Str)
-}
-
-shared type CallCounts { counts: Map<Text, Int> = Map() }
-
-CallCounts is Meter {
-  fn count(edit self, operation: Str) { @counts.increment(operation) }
-}
-
 // Returns a search's tests, and how often it called each operation.
 fn Library.metered(self, tests_per_operation: Size) -> (List<RegressionTest>, Map<Text, Int>) {
   var meter = CallCounts {}
   options = Options { turns: 100, tests_per_operation, random_seed: @salt }
-  report = with Meter = edit meter {
+  report = with Calls = edit meter {
     discover(@interface(), (operation, arguments) => {
-      Meter.count(operation)
+      _ = Calls.count(operation)
       @perform(operation, arguments)
     }, options)
   }
@@ -288,24 +280,28 @@ test "each operation in the tests was repeated ten times, with no more runs than
   expect calls.values().sum() - searching.values().sum() <= names.size + extra_runs * longest
 }
 
+port Witness {
+  see(call: Str)
+}
+
+shared type CallLog { calls: List<Text> = [] }
+
+CallLog is Witness {
+  fn see(edit self, call: Str) { @calls.push(call) }
+}
+
 // Returns a search's report, and its calls in order.
 fn Library.logged(self, rejections_per_operation: Size) -> (Report, List<Text>) {
   var log = CallLog {}
   options = Options { turns: 60, rejections_per_operation, random_seed: @salt }
-  report = with Meter = edit log {
+  report = with Witness = edit log {
     discover(@interface(), (operation, arguments) => {
-      Meter.count("{operation}{arguments}")
+      Witness.see("{operation}{arguments}")
       @perform(operation, arguments)
     }, options)
   }
 
   (report, log.calls)
-}
-
-shared type CallLog { calls: List<Text> = [] }
-
-CallLog is Meter {
-  fn count(edit self, call: Str) { @calls.push(call) }
 }
 
 test "rejection tests change nothing else, and only add their own ten runs after the other calls" (
@@ -495,9 +491,9 @@ test "rechecking and accepting agree with the model, from one version to the nex
   for version in versions {
     changed = Changed { library, version }
     var meter = CallCounts {}
-    checked = with Meter = edit meter {
+    checked = with Calls = edit meter {
       recheck(changed.seeded().interface(changed.unlisted()), (operation, arguments) => {
-        Meter.count(operation)
+        _ = Calls.count(operation)
         changed.perform(operation, arguments)
       }, suite)
     }

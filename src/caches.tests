@@ -5,6 +5,8 @@ import random
 import sim
 import tasks
 
+import /support/helpers { last_line }
+
 port Salt {
   below(limit: Int) -> Int
   is_lapse() -> Bool
@@ -57,7 +59,7 @@ test "a steady operation keeps its rejection tests beside a flaky one, and they 
     Suite.from_report(report),
   )
 
-  expect "{checked}".ends_with("\n2 passed, 3 changed") and not checked.is_clean()
+  expect last_line(checked) == "2 passed, 3 changed" and not checked.is_clean()
   expect checked.entries.flat_map(rechecked => rechecked.blamed()) == ["get", "get", "get"]
 }
 

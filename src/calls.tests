@@ -1,5 +1,6 @@
 import sim
 
+import /support/helpers { Offline }
 import ./arithmetic { arithmetic, avoids, calculate, is_below }
 
 test "a call passes only if it returns and every check holds" {
@@ -27,8 +28,6 @@ test "a check that panics is broken" {
   interface.add_check("divides 12", divides_twelve)
   expect attempt(interface, "negate", [0], calculate) == :faulty([:check("divides 12")])
 }
-
-data Offline {}
 
 test "a failure of the maintainer's own function is passed on" {
   expect attempt(arithmetic([]), "negate", [1], (_, _) => fail Offline {}) fails Offline {}

@@ -4,6 +4,8 @@ import discoverer { Interface, Options, Outcome, Report, Suite, Tally }
 import sim
 import tasks
 
+import /support/helpers { last_line, spin }
+
 const block = 1 << 20
 
 type Blocks = Int where 0 <= it <= 12
@@ -14,8 +16,8 @@ data Page { held: List<u8> = [], printed: Blocks = 0, manner: Manner = :plain }
 
 Page is Shown {
   fn text(self) -> Text {
-    var text = "x".repeat(@printed * block), state = u64(1)
-    while @manner is :stalls and state != 0 { state *%= 3 }  // It stays odd.
+    var text = "x".repeat(@printed * block)
+    if @manner is :stalls { text += "{spin(0)}" }
     while @manner is :grows { text += "x".repeat(block) }
     if @manner is :panics { panic("this page can't be printed") }
     text
@@ -89,7 +91,7 @@ fn endless_or(outcome: Outcome<Page>, operation: Str) -> Outcome<Page> {
 
 test "a result that's too large to record is in no test, but a failure can go through it" {
   sim.allow_panics(100)
-  (outcome, last_line) =
+  (outcome, counts) =
     each((Outcome<Page>.rejected, "0 passed"), (:failed("bad"), "1 still failing"))
 
   report = discoverer.discover(
@@ -104,7 +106,7 @@ test "a result that's too large to record is in no test, but a failure can go th
   checked =
     discoverer.recheck(pages(), (name, _) => endless_or(outcome, name), Suite.from_report(report))
 
-  expect "{checked}".lines().last() == last_line
+  expect last_line(checked) == counts
 }
 
 test "results that are too large to record count toward max_runaways" {

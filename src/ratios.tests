@@ -1,7 +1,6 @@
 // A small library with one bug, whose suite the other tests recheck after they change it.
 
-import discoverer { Entry, Interface, Outcome, Report, Suite }
-import json
+import discoverer { Interface, Outcome, Report }
 import sim
 
 pub const all_operations: List<Text> = ["double", "square", "next", "join", "invert"]
@@ -33,5 +32,3 @@ pub fn search(later_panics: Size = 0) -> Report {
   sim.allow_panics(11 + later_panics)
   discoverer.discover(describe(), original, discoverer.Options { turns: 100 })
 }
-
-pub fn read_back(suite: Suite) -> Suite { json.decode<Suite>(json.encode(suite)) }

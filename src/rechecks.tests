@@ -3,22 +3,9 @@ import json
 import tasks
 
 import ./arithmetic { arithmetic, avoids, calculate, is_below, recipe_of }
-import ./ratios { all_operations, describe, original, read_back, search }
+import ./ratios { all_operations, describe, original, search }
+import /support/helpers { CallCounts, Calls, Offline, last_line, read_back }
 import ./verdicts { Verdict }
-
-port Calls {
-  // Counts a call, and says which of that operation's it is, starting from 1.
-  count(operation: Str) -> Int
-}
-
-shared type CallCounts { counts: Map<Text, Int> = Map() }
-
-CallCounts is Calls {
-  fn count(edit self, operation: Str) -> Int {
-    @counts.increment(operation)
-    @counts[operation]
-  }
-}
 
 with Calls = CallCounts {}
 
@@ -331,7 +318,7 @@ test "the last line counts the verdicts from passed down to outdated" {
     Suite { entries: tests.entries + [:failure(failure), fixed] },
   )
 
-  expect "{checked}".lines().last()
+  expect last_line(checked)
     == "1 passed, 1 fixed, 1 changed, 1 broken, 1 still failing, 1 flaky, 1 outdated"
 }
 
@@ -351,8 +338,6 @@ test "a test that ends with a rejection only passes while that step is rejected"
   expect "{checked.entries[0]}".ends_with("v1 = halve(v0)  // {last_step}")
   expect Calls.counts["halve"] == if verdict is :passed { 1 } else { 11 }
 }
-
-fn last_line(checked: Recheck) -> Text { "{checked}".lines().last() else panic("it has counts") }
 
 // Accepts some operations, saves and reads back the new suite, and rechecks it with the same
 // changes.
@@ -447,8 +432,6 @@ test "an outdated failure is only dropped if its own operation is named too" {
   expect checked.accept(["next"]).entries.size == 4
   expect checked.accept(["next", "invert"]).entries.size == 3
 }
-
-data Offline {}
 
 test "a recheck stops if perform fails" {
   expect discoverer.recheck(describe(), (_, _) => fail Offline {}, saved()) fails Offline {}

@@ -2,7 +2,7 @@
 
 import discoverer { Call, Entry, Interface, Options, Outcome, Recheck, Report, Suite, Tally }
 
-import ./ratios { read_back }
+import /support/helpers { CallCounts, Calls, last_line, read_back }
 
 fn describe(seeds: [Int] = [-1, 0, 4]) -> Interface<Int> {
   var interface = Interface<Int>.new()
@@ -76,8 +76,6 @@ fn saved_suite(interface: Interface<Int>, options: Options = Options {}) -> Suit
   read_back(Suite.from_report(discoverer.discover(interface, original, options)))
 }
 
-fn counts(checked: Recheck) -> Text { "{checked}".lines().last() else panic("it has counts") }
-
 fn blame(checked: Recheck) -> List<Text> {
   checked.entries.flat_map(rechecked => rechecked.blamed())
 }
@@ -86,10 +84,10 @@ test "a saved suite has the rejection tests after the others, and they pass" {
   report = discoverer.discover(describe(), original)
   suite = read_back(Suite.from_report(report))
   expect suite.entries[3..] == report.rejection_tests.map(saved => Entry.rejection(saved))
-  expect counts(discoverer.recheck(describe(), original, suite)) == "5 passed"
+  expect last_line(discoverer.recheck(describe(), original, suite)) == "5 passed"
 
   plain = saved_suite(describe(), Options { rejections_per_operation: 0 })
-  expect counts(discoverer.recheck(describe(), original, plain)) == "3 passed"
+  expect last_line(discoverer.recheck(describe(), original, plain)) == "3 passed"
 }
 
 fn lenient(operation: Str, arguments: [Int]) -> Outcome<Int> {
@@ -102,9 +100,10 @@ fn lenient(operation: Str, arguments: [Int]) -> Outcome<Int> {
 
 test "a recheck notices a call that's no longer rejected, until that's accepted" {
   checked = discoverer.recheck(describe(), lenient, saved_suite(describe()))
-  expect counts(checked) == "4 passed, 1 changed"
+  expect last_line(checked) == "4 passed, 1 changed"
   expect blame(checked) == ["invert"] and not checked.is_clean()
-  expect counts(discoverer.recheck(describe(), lenient, checked.accept(["invert"]))) == "5 passed"
+  expect last_line(discoverer.recheck(describe(), lenient, checked.accept(["invert"])))
+    == "5 passed"
 }
 
 fn is_small(call: Call<Int>) -> Bool { call.operation != "invert" or call.result < 50 }
@@ -114,27 +113,14 @@ test "failures come last in a suite, and accepting drops one whose check has gon
   strict.add_check("ratios are under 50", is_small)
   suite = saved_suite(strict)
   expect suite.entries is [:test(_), :test(_), :rejection(_), :rejection(_), :failure(_)]
-  expect counts(discoverer.recheck(strict, original, suite)) == "4 passed, 1 still failing"
+  expect last_line(discoverer.recheck(strict, original, suite)) == "4 passed, 1 still failing"
 
   checked = discoverer.recheck(describe(), original, suite)
-  expect counts(checked) == "4 passed, 1 outdated"
+  expect last_line(checked) == "4 passed, 1 outdated"
   expect blame(checked) == ["invert"] and not checked.is_clean()
   expect checked.accept(["root"]) == suite
-  expect counts(discoverer.recheck(describe(), original, checked.accept(["invert"]))) == "4 passed"
-}
-
-port Calls {
-  // Counts a call, and says how many times it has now been made.
-  count(call: Str) -> Int
-}
-
-shared type CallCounts { counts: Map<Text, Int> = Map() }
-
-CallCounts is Calls {
-  fn count(edit self, call: Str) -> Int {
-    @counts.increment(call)
-    @counts[call]
-  }
+  expect last_line(discoverer.recheck(describe(), original, checked.accept(["invert"])))
+    == "4 passed"
 }
 
 with Calls = CallCounts {}

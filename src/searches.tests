@@ -1,5 +1,6 @@
 import tasks
 
+import /support/helpers { CallCounts, Calls, Offline }
 import ./arithmetic { arithmetic, avoids, calculate, is_below }
 
 const brief = Options { turns: 500 }
@@ -170,24 +171,13 @@ test "a fault is found that only shows when one value is used twice" {
   expect report.tallies["compare"].passed > report.tallies["compare"].failed
 }
 
-port Calls {
-  next() -> Int
-}
+with Calls = CallCounts {}
 
-shared type Counter { count: Int = 0 }
-
-Counter is Calls {
-  fn next(edit self) -> Int {
-    @count += 1
-    @count
-  }
-}
-
-test "a fault that only one of two runs has is a flake, and not a failure" with Calls = Counter {} {
+test "a fault that only one of two runs has is a flake, and not a failure" {
   var interface = Interface<Int>.new()
   interface.add_operation("connect", [], "connection")
   failing_call = each(1, 2)
-  report = discover(interface, brief, (_, _) => if Calls.next() == failing_call {
+  report = discover(interface, brief, (_, _) => if Calls.count("all") == failing_call {
     :failed("cold")
   } else {
     :returned(0)
@@ -198,21 +188,21 @@ test "a fault that only one of two runs has is a flake, and not a failure" with 
     == ["this sometimes fails with \"cold\":\n  v0 = connect()"]
 }
 
-test "only the first flake is reported for an operation and fault" with Calls = Counter {} {
+test "only the first flake is reported for an operation and fault" {
   var interface = Interface<Int>.new()
   interface.add_operation("connect", ["port"], "connection")
   interface.add_seeds("port", List.filled_by(100, n => n))
 
   // Each turn's call fails, and the run that should confirm it passes.
   reports = [1, 50].map(turns => discover(interface, Options { turns }, (_, _) => {
-    if Calls.next() % 2 == 1 { :failed("cold") } else { :returned(0) }
+    if Calls.count("all") % 2 == 1 { :failed("cold") } else { :returned(0) }
   }))
 
   expect reports[1].tallies["connect"].failed == 50
   expect reports[0].flakes.size == 1 and reports[1].flakes == reports[0].flakes
 }
 
-test "a failure isn't traded for a recipe that only failed by chance" with Calls = Counter {} {
+test "a failure isn't traded for a recipe that only failed by chance" {
   var interface = Interface<Int>.new()
   interface.add_operation("add", ["number", "number"], "number")
   interface.add_operation("send", ["number"], "receipt")
@@ -220,60 +210,62 @@ test "a failure isn't traded for a recipe that only failed by chance" with Calls
   options = Options { ..brief, random_seed: each(0..3) }
   report = discover(interface, options, (operation, arguments) => match operation {
     "add" => :returned(arguments.sum())
-    else => if arguments[0] > 40 or Calls.next() % 10 == 0 { :failed("lost") } else { :returned(0) }
+    else => if arguments[0] > 40 or Calls.count(operation) % 10 == 0 {
+      :failed("lost")
+    } else {
+      :returned(0)
+    }
   })
 
   [failure] = report.failures else panic("there's one fault")
   expect failure.results.last()?.to_int() is some(sent) and sent > 40
 }
 
-data Offline {}
-
-test "a search stops at whichever call fails or is canceled" with Calls = Counter {} {
+test "a search stops at whichever call fails or is canceled" {
   var interface = arithmetic([2])
   interface.add_check("small", is_below(_, 5))
   options = Options { turns: 30, tests_per_operation: 2 }
 
   // Count the calls of a whole search, which include those for trimming and confirming.
   report = discover(interface, options, (operation, arguments) => {
-    _ = Calls.next()
+    _ = Calls.count("all")
     calculate(operation, arguments)
   })
 
   expect report.failures.any(failure => failure.results.size > 0) and report.tests.size > 0
-  for nth in 1..=Calls.count {
-    Calls.count = 0
+  for nth in 1..=Calls.counts["all"] {
+    Calls.counts.clear()
     expect discover(interface, options, (operation, arguments) => {
-      if Calls.next() == nth { fail Offline {} }
+      if Calls.count("all") == nth { fail Offline {} }
       calculate(operation, arguments)
     }) fails Offline {}
 
-    expect Calls.count == nth
-    Calls.count = 0
+    expect Calls.counts["all"] == nth
+    Calls.counts.clear()
     expect tasks.limit_waits(1s, () => discover(interface, options, (operation, arguments) => {
-      if Calls.next() == nth { _ = tasks.sleep(1h) }
+      if Calls.count("all") == nth { _ = tasks.sleep(1h) }
       calculate(operation, arguments)
     })) fails Interrupted { is_out_of_memory: false }
 
-    expect Calls.count == nth
+    expect Calls.counts["all"] == nth
   }
 }
 
-test "no call is made twice, and each is in its operation's tally" with Calls = Counter {} {
+test "no call is made twice, and each is in its operation's tally" {
   var interface = Interface<Int>.new()
   interface.add_operation("divide", ["number", "number"], "quotient")
   interface.add_seeds("number", [0, 1, 2, 12])
   interface.add_check("small", is_below(_, 10))
   interface.add_check("not 12", avoids(_, 12))
   report = discover(interface, Options { ..brief, tests_per_operation: 0 }, (_, arguments) => {
-    _ = Calls.next()
+    _ = Calls.count("all")
     if arguments[1] == 0 { :rejected } else { :returned(arguments[0] / arguments[1]) }
   })
 
   // 12 / 1 is one failed call, and it's run ten more times for each of the two checks that it
   // breaks. So is each of the three rejection tests.
   expect report.tallies["divide"] == Tally { passed: 11, rejected: 4, failed: 1 }
-  expect Calls.count == 4 * 4 + 2 * 10 + 3 * 10
+  expect Calls.counts["all"] == 4 * 4 + 2 * 10 + 3 * 10
 }
 
 test "the regression tests include a rare result" {
@@ -317,36 +309,40 @@ test "an operation gets tests even if its results are never new" {
     == ["v0 = add(1, 1)  // 1", "v0 = negate(1)  // 1", "v0 = halve(1)  // 1"]
 }
 
-test "a result that varies is a flake, and is in no test" with Calls = Counter {} {
+test "a result that varies is a flake, and is in no test" {
   var interface = arithmetic([])
   interface.add_operation("now", [], "number")
   report = discover(interface, brief, (operation, arguments) => {
-    if operation == "now" { :returned(Calls.next()) } else { calculate(operation, arguments) }
+    if operation == "now" {
+      :returned(Calls.count(operation))
+    } else {
+      calculate(operation, arguments)
+    }
   })
 
   expect report.tests.is_empty()
   expect report.flakes.map(flake => "{flake}") == ["this varies from run to run:\n  v0 = now()"]
 }
 
-test "a result that varies is in no test, even after steps that don't" with Calls = Counter {} {
+test "a result that varies is in no test, even after steps that don't" {
   var interface = Interface<Int>.new()
   interface.add_operation("open", [], "clock")
   interface.add_operation("read", ["clock"], "time")
   report = discover(interface, brief, (operation, _) => {
-    :returned(if operation == "read" { Calls.next() } else { 0 })
+    :returned(if operation == "read" { Calls.count(operation) } else { 0 })
   })
 
   expect report.tests.map(saved => "{saved}") == ["v0 = open()  // 0"]
   expect report.flakes.map(flake => "{flake.recipe}") == ["v0 = open()\nv1 = read(v0)"]
 }
 
-test "a flaky operation is in no test, even one that passed twice" with Calls = Counter {} {
+test "a flaky operation is in no test, even one that passed twice" {
   var interface = Interface<Int>.new()
   interface.add_operation("either", ["number", "number"], "number")
   interface.add_operation("sign", ["number"], "sign")
   interface.add_seeds("number", [1, 2, 3, 4, 5])
   report = discover(interface, brief, (operation, arguments) => match operation {
-    "either" => :returned(arguments[Calls.next() % 2])
+    "either" => :returned(arguments[Calls.count(operation) % 2])
     else => :returned(1)
   })
 
@@ -355,12 +351,12 @@ test "a flaky operation is in no test, even one that passed twice" with Calls = 
     == List.filled_by(5, at => "v0 = sign({at + 1})")
 }
 
-test "a result that changes on its tenth repeat is a flake" with Calls = Counter {} {
+test "a result that changes on its tenth repeat is a flake" {
   var interface = Interface<Int>.new()
   interface.add_operation("toss", [], "side")
   interface.add_operation("seven", [], "number")
   report = discover(interface, Options {}, (operation, _) => match operation {
-    "toss" => :returned(if Calls.next() <= 10 { 0 } else { 1 })
+    "toss" => :returned(if Calls.count(operation) <= 10 { 0 } else { 1 })
     else => :returned(7)
   })
 

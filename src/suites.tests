@@ -1,7 +1,8 @@
 import json
 
 import ./calls { Fault }
-import ./ratios { read_back, search }
+import /support/helpers { read_back }
+import ./ratios { search }
 
 test "a suite has a report's tests and then its failures, and reads back the same" {
   report = search()

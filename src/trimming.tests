@@ -1,8 +1,10 @@
 // Tries searches whose trimming meets faults that no turn does.
 
-import discoverer { Call, Fault, Interface, Options, Outcome, Report, Tally }
+import discoverer { Fault, Interface, Options, Outcome, Report, Tally }
 import random
 import sim
+
+import ./arithmetic { avoids }
 
 // There are so many seeds that a turn seldom draws any given one, and trimming tries them all.
 fn numbers() -> Interface<Int> {
@@ -195,8 +197,6 @@ fn Minefield.perform(self, operation: Str, arguments: [Int]) -> Outcome<Int> {
 
 // That's more than the limit on reasons, which checks don't have.
 const checks = 15
-
-fn avoids(call: Call<Int>, number: Int) -> Bool { call.result != number }
 
 test "the report has the faults that the library had, apart from the limit on reasons" (
   library: Minefield,

@@ -2,7 +2,8 @@
 // than the pool or the suite does.
 
 import discoverer { Call, Interface, Options, Outcome, Suite }
-import json
+
+import /support/helpers { last_line, read_back }
 
 const operation_count = 1000
 const kind_count = 50
@@ -16,10 +17,10 @@ fn is_not_round(call: Call<Int>) -> Bool { call.result % 1000 != 0 }
 
 // Changes every operation, and says whether accepting them all renews each entry that it should.
 fn renews(interface: Interface<Int>, suite: Suite) -> Bool {
-  checked = discoverer.recheck(interface, shifted, json.decode<Suite>(json.encode(suite)))
+  checked = discoverer.recheck(interface, shifted, read_back(suite))
   accepted = checked.accept(List.filled_by(operation_count, n => "{n}"))
   again = discoverer.recheck(interface, shifted, accepted)
-  Console.print("{checked}".lines().last() else panic("a recheck ends with its counts"))
+  Console.print(last_line(checked))
 
   renewed = checked.entries.count(rechecked => rechecked.verdict() is :changed | :fixed)
   renewed > suite.entries.size * 9 / 10

@@ -4,11 +4,7 @@
 import discoverer { Fault, Interface, Options, Outcome }
 import tasks
 
-fn spin(start: Int) -> Int {
-  var state = u64.wrap(start) | 1
-  while state != 0 { state *%= 3 }  // It stays odd.
-  start
-}
+import /support/helpers { spin }
 
 fn perform(operation: Str, arguments: [Int]) -> Outcome<Int> {
   number = arguments[0]

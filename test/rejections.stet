@@ -2,7 +2,8 @@
 // nearly all, to catch work that grows faster than the rejection tests do.
 
 import discoverer { Interface, Options, Outcome, Suite }
-import json
+
+import /support/helpers { read_back }
 
 fn perform(_operation: Str, arguments: [Int]) -> Outcome<Int> {
   mixed = (arguments[0] * 7919 + arguments[1] * 31) % 1_000_003
@@ -17,7 +18,7 @@ fn passing(turns: Size, rejections_per_operation: Size) -> Int? {
 
   report = discoverer.discover(interface, perform, Options { turns, rejections_per_operation })
   Console.print("{report}")
-  suite = json.decode<Suite>(json.encode(Suite.from_report(report)))
+  suite = read_back(Suite.from_report(report))
   checked = discoverer.recheck(interface, perform, suite)
   if "{checked}" == "{suite.entries.size} passed" { report.rejection_tests.size } else { none }
 }

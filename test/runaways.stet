@@ -4,11 +4,7 @@
 import discoverer { Call, Interface, Options, Outcome, Report, Suite }
 import tasks
 
-fn spin(start: Int) -> Int {
-  var state = u64.wrap(start) | 1
-  while state != 0 { state *%= 3 }  // It stays odd.
-  start
-}
+import /support/helpers { CallCounts, Calls, last_line, spin }
 
 fn hoard(number: Int) -> Int {
   var blocks = List<List<Int>>()
@@ -28,29 +24,19 @@ fn perform(operation: Str, arguments: [Int]) -> Outcome<Int> {
 
 fn settles(call: Call<Int>) -> Bool { call.operation != "echo" or spin(call.result) == call.result }
 
-port Meter {
-  count(operation: Str)
-}
-
-shared type CallCounts { counts: Map<Text, Int> = Map() }
-
-CallCounts is Meter {
-  fn count(edit self, operation: Str) { @counts.increment(operation) }
-}
-
 // Whether each failure is still failing, after one repeat if it ran away, and ten if it didn't.
 fn rechecks_briefly(interface: Interface<Int>, suite: Suite) -> Bool {
   var meter = CallCounts {}
-  checked = with Meter = edit meter {
+  checked = with Calls = edit meter {
     discoverer.recheck(interface, (operation, arguments) => {
-      Meter.count(operation)
+      _ = Calls.count(operation)
       perform(operation, arguments)
     }, suite)
   }
 
   calls = ["echo", "hoard", "spin", "divide"].map(name => meter.counts[name])
   Console.print("{checked}\ncalls: {calls}")
-  "{checked}".ends_with("\n4 still failing") and calls == [2, 2, 2, 11]
+  last_line(checked) == "4 still failing" and calls == [2, 2, 2, 11]
 }
 
 fn main() -> u8 {
