@@ -1,7 +1,7 @@
 import sim
 
+import /support/arithmetic { arithmetic, avoids, calculate, is_below }
 import /support/helpers { Offline }
-import ./arithmetic { arithmetic, avoids, calculate, is_below }
 
 test "a call passes only if it returns and every check holds" {
   var interface = arithmetic([])

@@ -1,4 +1,4 @@
-import ./arithmetic { arithmetic, avoids, calculate, is_below, recipe_of }
+import /support/arithmetic { arithmetic, avoids, calculate, is_below, recipe_of }
 
 fn checked(seeds: [Int]) -> Interface<Int> {
   var interface = arithmetic(seeds)

@@ -1,4 +1,4 @@
-import ./arithmetic { arithmetic, calculate, recipe_of }
+import /support/arithmetic { arithmetic, calculate, recipe_of }
 
 fn perform(operation: Str, arguments: [Int]) -> Outcome<Int> {
   match (operation, arguments) {

@@ -1,16 +1,20 @@
 import discoverer { Entry, Interface, Interrupted, Options, Outcome, RegressionTest, RejectionTest }
 import json
+import sim
 import tasks
 
-import ./arithmetic { arithmetic, avoids, calculate, is_below, recipe_of }
-import ./ratios { all_operations, describe, original, search }
-import /support/helpers { CallCounts, Calls, Offline, last_line, read_back }
 import ./verdicts { Verdict }
+import /support/arithmetic { arithmetic, avoids, calculate, is_below, recipe_of }
+import /support/helpers { CallCounts, Calls, Offline, last_line, read_back }
+import /support/ratios { all_operations, describe, original, search, search_panics }
 
 with Calls = CallCounts {}
 
 // Its entries end with double, square, next, join and invert, and the last is the failure.
-fn saved(later_panics: Size = 0) -> Suite { read_back(Suite.from_report(search(later_panics))) }
+fn saved(later_panics: Size = 0) -> Suite {
+  sim.allow_panics(search_panics + later_panics)
+  read_back(Suite.from_report(search()))
+}
 
 // Some operations, each with the outcome that it now always has.
 type Changes = List<(Text, Outcome<Int>)>
@@ -254,6 +258,7 @@ test "a flaky entry shows both of its runs" {
 }
 
 test "a recheck in which everything passes is one line" {
+  sim.allow_panics(search_panics)
   saved_tests = json.encode(search().tests)
   suite = Suite.from_tests(json.decode<List<RegressionTest>>(saved_tests))
   expect "{recheck_with(suite, [])}" == "4 passed"

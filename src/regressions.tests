@@ -1,4 +1,4 @@
-import ./arithmetic { arithmetic, avoids, calculate, recipe_of }
+import /support/arithmetic { arithmetic, avoids, calculate, recipe_of }
 
 fn recorded() -> RegressionTest {
   RegressionTest {

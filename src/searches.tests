@@ -1,7 +1,7 @@
 import tasks
 
+import /support/arithmetic { arithmetic, avoids, calculate, is_below }
 import /support/helpers { CallCounts, Calls, Offline }
-import ./arithmetic { arithmetic, avoids, calculate, is_below }
 
 const brief = Options { turns: 500 }
 

@@ -1,10 +1,12 @@
 import json
+import sim
 
 import ./calls { Fault }
 import /support/helpers { read_back }
-import ./ratios { search }
+import /support/ratios { search, search_panics }
 
 test "a suite has a report's tests and then its failures, and reads back the same" {
+  sim.allow_panics(search_panics)
   report = search()
   expect report.tests.map(saved => copy saved.recipe.last_operation())
     == ["double", "square", "next", "join"]

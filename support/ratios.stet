@@ -1,7 +1,6 @@
-// A small library with one bug, whose suite the other tests recheck after they change it.
+// A small library with one bug, whose suite the tests recheck after they change it.
 
 import discoverer { Interface, Outcome, Report }
-import sim
 
 pub const all_operations: List<Text> = ["double", "square", "next", "join", "invert"]
 
@@ -27,8 +26,9 @@ pub fn original(operation: Str, arguments: [Int]) -> Outcome<Int> {
   })
 }
 
-// The search meets the panic once, and confirms it ten times. `later_panics` are the test's own.
-pub fn search(later_panics: Size = 0) -> Report {
-  sim.allow_panics(11 + later_panics)
+// The search meets the panic once, and confirms it ten times.
+pub const search_panics = 11
+
+pub fn search() -> Report {
   discoverer.discover(describe(), original, discoverer.Options { turns: 100 })
 }
