@@ -4,7 +4,7 @@ import discoverer { Interface, Options, Outcome, Report, Suite, Tally }
 import sim
 import tasks
 
-import /support/helpers { last_line, spin }
+import /support/helpers { CallCounts, Calls, last_line, read_back, spin }
 
 const block = 1 << 20
 
@@ -137,4 +137,53 @@ test "a failure through a result that's too large to record is never called fixe
   again =
     discoverer.recheck(pages(), (name, _) => endless_or(mended, name), checked.accept(["use"]))
   expect "{again}" == "1 passed"
+}
+
+test "printing that runs out of time only has to repeat once in a recheck"
+    with Calls = CallCounts {} {
+  sim.allow_panics(100)
+  var interface = Interface<Page>.new(tasks.Limits { cpu: :total(100ms) })
+  interface.add_operation("make", [], "page")
+  report = discoverer.discover(interface, (_, _) => :returned(Page { manner: :stalls }))
+  expect "{report}".lines()[0] == "make gives a result whose printing runs out of time:"
+
+  checked = discoverer.recheck(interface, (operation, _) => {
+    _ = Calls.count(operation)
+    :returned(Page { manner: :stalls })
+  }, read_back(Suite.from_report(report)))
+
+  expect last_line(checked) == "1 still failing" and Calls.counts["make"] == 2
+}
+
+// A small value that can print at any length.
+data Banner { word: Text = "x", times: Size = 1 }
+
+Banner is Shown {
+  fn text(self) -> Text { @word.repeat(@times) }
+}
+
+test "a tally tells a result over max_value_size from one that's too large to record" {
+  sim.allow_panics(100)
+  var interface = Interface<Banner>.new(tasks.Limits { memory: block })
+  interface.add_operation("make", ["size"], "banner")
+  interface.add_seeds("size", List.filled_by(3, times => Banner { times }))
+  sizes: [Size; 3] = [16_384, 16_385, 10_000_000]
+  report = discoverer.discover(interface, (_, arguments) => {
+    :returned(Banner { times: sizes[arguments[0].times] })
+  })
+
+  expect "{report}" == """
+    make: 3 passed (1 over max_value_size) (1 too large to record), 0 rejected, 0 failed
+    1 regression test
+    """
+}
+
+test "a search records a result that only says that it's too large to record" {
+  word = "(too large to record)"
+  var interface = Interface<Banner>.new()
+  interface.add_operation("make", [], "banner")
+  interface.add_operation("use", ["banner"], "copy")
+  report = discoverer.discover(interface, (_, _) => :returned(Banner { word }))
+  expect report.tallies.values() == [Tally { passed: 1 }, Tally { passed: 1 }]
+  expect report.tests.map(saved => saved.results.count(text => text == word)) == [1, 2]
 }

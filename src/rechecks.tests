@@ -127,6 +127,31 @@ test "a recheck says that a failure's check has gone" {
     """
 }
 
+test "an entry can be outdated by both an operation and a check" {
+  var interface = Interface<Int>.new()
+  interface.add_seeds("number", [2])
+  interface.add_operation("double", ["odd"], "even")
+  var earlier = copy interface
+  earlier.add_operation("next", ["number"], "odd")
+  earlier.add_check("small", is_below(_, 5))
+  report = discoverer.discover(earlier, (name, _) => :returned(if name == "next" { 3 } else { 6 }))
+
+  checked = recheck_with(read_back(Suite.from_report(report)), [], interface)
+  expect "{checked}" == """
+    1 outdated, blaming next:
+      v0 = next(2)  // returned 3, and now needs an operation or a seed that the interface lacks
+    1 outdated, blaming double and next:
+      v0 = next(2)  // returned 3, and now needs an operation or a seed that the interface lacks
+      v1 = double(v0)  // had a fault (breaks the check "small"), and now isn't run
+      the interface no longer lists that check
+    2 outdated
+    """
+
+  expect checked.accept(["double"]).entries.size == 2
+  expect checked.accept(["next"]).entries.size == 1
+  expect checked.accept(["double", "next"]).entries.is_empty()
+}
+
 // Rechecks with a square that returns 5, then 6, then 7, and so on.
 fn recheck_drifting(suite: Suite) -> Recheck {
   discoverer.recheck(

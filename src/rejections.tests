@@ -173,3 +173,17 @@ test "no rejection test calls an operation whose results vary on other arguments
   report = search_with_lapse("invert(2)", 2, :returned(0), Options { turns: 100 })
   expect report.flakes.size == 1 and listings(report) == [negative_root]
 }
+
+test "tests of either kind are told apart by all of their arguments, in order" {
+  var interface = Interface<Text>.new()
+  interface.add_seeds("text", ["a", "b"])
+  interface.add_operation("join", ["text", "text"], "joined")
+  report = discoverer.discover(interface, (_, texts) => {
+    if texts[0] == texts[1] { :rejected } else { :returned(texts.join("")) }
+  })
+
+  expect "{report.tallies["join"]}" == "2 passed, 2 rejected, 0 failed"
+  expect report.tests.map(saved => "{saved}").sorted()
+    == ["v0 = join(a, b)  // ab", "v0 = join(b, a)  // ba"]
+  expect listings(report).sorted() == ["v0 = join(a, a)", "v0 = join(b, b)"]
+}

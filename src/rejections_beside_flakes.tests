@@ -5,7 +5,7 @@ import random
 import sim
 import tasks
 
-import /support/helpers { last_line }
+import /support/helpers { CallCounts, Calls, last_line }
 
 port Salt {
   below(limit: Int) -> Int
@@ -99,4 +99,27 @@ test "however an operation is flaky, it costs a steady one no rejection test" (
   report =
     discoverer.discover(describe(), (name, arguments) => library.perform(name, arguments), options)
   expect listings(report).filter(listing => listing.contains("get(")) == misses()
+}
+
+test "a flake that another operation caused costs its last one only its regression tests"
+    with Calls = CallCounts {} {
+  var interface = Interface<Int>.new()
+  interface.add_seeds("number", [0, 5])
+  interface.add_operation("ticket", [], "number")
+  interface.add_operation("check", ["number"], "answer")
+  report = discoverer.discover(interface, (operation, arguments) => match arguments {
+    [] => :returned(100 + Calls.count(operation))
+    [0] => :rejected
+    [101] => :failed("used")
+    else => :returned(1)
+  })
+
+  expect report.failures.is_empty() and report.tests.is_empty()
+  expect report.flakes.map(flake => "{flake}") == [
+    "this sometimes fails with \"used\":\n  v0 = ticket()\n  v1 = check(v0)",
+    "this varies from run to run:\n  v0 = ticket()",
+  ]
+
+  expect report.flakes[0].earlier_cause == "ticket" and report.flakes[1].earlier_cause is none
+  expect listings(report) == ["v0 = check(0)"]
 }

@@ -1,5 +1,6 @@
 import tasks
 
+import ./interfaces { Call }
 import /support/arithmetic { arithmetic, avoids, calculate, is_below }
 import /support/helpers { CallCounts, Calls, Offline }
 
@@ -376,3 +377,20 @@ test "a large result is in no test, and is only kept if it's the first of its ki
   expect report.tallies.get("double") == Tally { passed: doublings, oversized: 1 }
   expect report.tests.size == tests
 }
+
+test "a rerun that breaks two checks is a flake of the first" {
+  var interface = Interface<Int>.new()
+  interface.add_operation("read", [], "number")
+  interface.add_check("small", is_below(_, 5))
+  interface.add_check("odd", is_odd)
+  report = discover(interface, Options {}, (operation, _) => {
+    :returned(if Calls.count(operation) == 4 { 8 } else { 1 })
+  })
+
+  expect Calls.counts["read"] == 4
+  expect report.failures.is_empty() and report.tests.is_empty()
+  expect report.flakes.map(flake => "{flake}")
+    == ["this sometimes breaks the check \"small\":\n  v0 = read()"]
+}
+
+fn is_odd(call: Call<Int>) -> Bool { call.result % 2 != 0 }
