@@ -5,6 +5,7 @@ pub module
 
 import ./src/calls
 import ./src/failures
+import ./src/faults
 import ./src/interfaces
 import ./src/rechecks
 import ./src/recipes
@@ -22,7 +23,7 @@ pub type Duplicate = interfaces.Duplicate
 pub type Interface<Value: Copy + Owned + Shown> = interfaces.Interface<Value>
 
 pub type Failure = failures.Failure
-pub type Fault = calls.Fault
+pub type Fault = faults.Fault
 pub type Interrupted = calls.Interrupted
 pub type Outcome<Value> = calls.Outcome<Value>
 

@@ -1,49 +1,15 @@
 // Makes one call, and judges it. This is the only module that runs the library or its checks.
 
-import json { Json }
 import tasks
 
+import ./faults { Fault }
 import ./interfaces { Call, Interface }
-import ./recipes { quoted }
 
 // What the maintainer's function says about a call.
 // - `rejected`: the library properly refused these arguments, which isn't a bug.
 // - `failed`: the library failed in a way that it never should. Failures are told apart by their
 //   reasons, so leave the arguments out of a reason.
 pub type Outcome<Value> = returned(Value) | rejected | failed(Text)
-
-// What's wrong with a call. The cases from `failed` on are checks that every interface has.
-pub type Fault =
-  | check(Text)
-  | runaway_check(Text)
-  | failed(Text)
-  | panicked
-  | out_of_time
-  | out_of_memory
-  | runaway_printing
-
-pub Fault is Json
-
-internal fn Fault.is_runaway(self) -> Bool {
-  match self {
-    :runaway_check(_) | :out_of_time | :out_of_memory | :runaway_printing => true
-    :check(_) | :failed(_) | :panicked => false
-  }
-}
-
-pub Fault is Shown {
-  fn text(self) -> Text {
-    match self {
-      :check(name) => "breaks the check {quoted(name)}"
-      :runaway_check(name) => "makes the check {quoted(name)} exceed the interface's limits"
-      :failed(reason) => "fails with {quoted(reason)}"
-      :panicked => "panics"
-      :out_of_time => "runs out of time (the interface's limits.cpu)"
-      :out_of_memory => "runs out of memory (the interface's limits.memory)"
-      :runaway_printing => "gives a result whose printing runs out of time"
-    }
-  }
-}
 
 // The caller's task was canceled, or the program is shutting down. Or else the memory ran out
 // when the program, or a limit around the caller, left less than the interface allows a call.

@@ -2,7 +2,8 @@
 
 import json { Json }
 
-import ./calls { Fault, Interrupted, Outcome }
+import ./calls { Interrupted, Outcome }
+import ./faults { Fault }
 import ./interfaces { Interface }
 import ./recipes { Recipe, Seed, Source, gives }
 import ./runs { Run, run }

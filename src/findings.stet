@@ -1,7 +1,8 @@
 // The failures and flakes that a search has found so far.
 
-import ./calls { Fault, Interrupted, Outcome }
+import ./calls { Interrupted, Outcome }
 import ./failures { Failure, reproduce, trim, was_seen, was_trimmed }
+import ./faults { Fault }
 import ./interfaces { Interface }
 import ./recipes { Recipe }
 import ./reports { Flake }

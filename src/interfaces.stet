@@ -2,7 +2,8 @@
 
 import tasks
 
-import ./recipes { Operation, Seed, Step, quoted }
+import ./quoting { legible_seed, quoted }
+import ./recipes { Operation, Seed, Step }
 
 // A call that returned, as a check sees it.
 pub data Call<Value: Copy + Owned + Shown> {
@@ -30,7 +31,7 @@ pub Duplicate is Shown {
   fn text(self) -> Text {
     match self {
       :operation(name) => "two operations are named \"{name}\""
-      :seed(seed) => "two seeds of kind \"{seed.kind}\" print as {seed.legible()}"
+      :seed(seed) => "two seeds of kind \"{seed.kind}\" print as {legible_seed(seed.text)}"
       :check(name) => "two checks are named {quoted(name)}"
     }
   }

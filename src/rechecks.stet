@@ -1,6 +1,7 @@
 // What a whole suite does with the library as it is now.
 
-import ./calls { Fault, Interrupted, Outcome }
+import ./calls { Interrupted, Outcome }
+import ./faults { Fault }
 import ./interfaces { Interface }
 import ./regressions { Change }
 import ./suites { Suite }

@@ -2,9 +2,11 @@
 
 import json { Json }
 
-import ./calls { Fault, Interrupted, Outcome }
+import ./calls { Interrupted, Outcome }
+import ./faults { Fault }
 import ./interfaces { Interface }
-import ./recipes { Recipe, Step, legible }
+import ./quoting { legible }
+import ./recipes { Recipe, Step }
 import ./runs { Run, run }
 
 pub data RegressionTest { recipe: Recipe, results: List<Text> }

@@ -1,7 +1,7 @@
 // What a search found.
 
-import ./calls { Fault }
 import ./failures { Failure }
+import ./faults { Fault }
 import ./interfaces { Interface }
 import ./recipes { Kind, Operation, Recipe }
 import ./regressions { RegressionTest }

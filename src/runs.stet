@@ -1,6 +1,7 @@
 // Runs a recipe from its seeds.
 
-import ./calls { Fault, Interrupted, Outcome, Product, attempt }
+import ./calls { Interrupted, Outcome, Product, attempt }
+import ./faults { Fault }
 import ./interfaces { Interface }
 import ./recipes { Recipe }
 

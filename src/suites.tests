@@ -1,7 +1,7 @@
 import json
 import sim
 
-import ./calls { Fault }
+import ./faults { Fault }
 import /support/helpers { read_back }
 import /support/ratios { search, search_panics }
 

@@ -1,8 +1,10 @@
 // Rechecks one entry of a suite, and judges what it does now.
 
-import ./calls { Fault, Interrupted, Outcome, unrecorded_text }
+import ./calls { Interrupted, Outcome, unrecorded_text }
+import ./faults { Fault }
 import ./interfaces { Interface }
-import ./recipes { Recipe, legible }
+import ./quoting { legible }
+import ./recipes { Recipe }
 import ./regressions { Change, RegressionTest, can_take, is_listed }
 import ./rejections { RejectionTest }
 import ./runs { Run, run }
