@@ -6,6 +6,7 @@ import ./calls { Interrupted, Outcome }
 import ./faults { Fault }
 import ./interfaces { Interface }
 import ./recipes { Recipe, Seed, Source, gives }
+import ./repeats
 import ./runs { Run, run }
 
 // A recipe whose last step has a fault. The steps before it passed, and gave `results`.
@@ -38,12 +39,6 @@ pub Failure is Shown {
   }
 }
 
-// A search may meet a flaky fault thousands of times, so it takes many runs in a row to rule out
-// luck. It only meets a runaway a few times, and each run of one is slow.
-fn runs_to_confirm(fault: Fault) -> Int {
-  if fault.is_runaway() { 2 } else { 10 }
-}
-
 // `unconfirmed` has each fault that a run had, apart from the failure's own, with the position of
 // its step, and gives the results before it.
 internal data Trial {
@@ -67,7 +62,7 @@ internal fn reproduce<Value: Copy + Owned + Shown, E: Copy>(
   claim if succeeds and result.failure is some(failure) { was_seen<Value>(failure) }
   claim if succeeds and result.failure is none { was_ruled_out<Value>(recipe, fault) }
 
-  var runs_left = runs_to_confirm(fault), unconfirmed = Map<(Size, Fault), List<Text>>()
+  var runs_left = repeats.for_failure(fault), unconfirmed = Map<(Size, Fault), List<Text>>()
   loop {
     rerun = run(interface, recipe, perform)
     faults = rerun.faults()

@@ -12,6 +12,7 @@ import ./recipes { Kind, Operation, Seed, Step, is_supplied }
 import ./regressions { RegressionTest, find_regression, was_confirmed }
 import ./rejections { RejectionTest, was_rejected }
 import ./reports { Flake, Report, Unsupplied, avoids_causes, flake_causes, without_flaky }
+import ./repeats
 import ./runs { run }
 import ./schedules { Progress, Tally, pick }
 import ./shortlists { Shortlist }
@@ -41,10 +42,6 @@ pub data Options {
 
 // Short recipes are drawn often and are soon used up, so one draw is often a call that was tried.
 const draws_per_turn = 8
-
-// An operation's results have to repeat this often before it's in a test. A coin toss does that one
-// time in 1,024.
-const repeats_to_confirm = 10
 
 // `progress`, `shortlists`, `ready` and `tried` know an operation by its position in
 // `operations`.
@@ -240,17 +237,17 @@ fn Search.confirm_tests<Value: Copy + Owned + Shown, E: Copy>(
 
   claim identical(@findings.failures, old @findings.failures)
 
-  var tests = List<RegressionTest>(), repeats = Map<Text, Int>()
+  var tests = List<RegressionTest>(), repeated = Map<Text, Int>()
   for candidate in take @shortlists.flat_map(shortlist => shortlist.candidates) {
-    if @passes(candidate.recorded, edit repeats, perform) { tests.push(candidate.recorded) }
+    if @passes(candidate.recorded, edit repeated, perform) { tests.push(candidate.recorded) }
   }
 
   // Going in rounds spreads an operation's repeats over its tests, and so over its arguments.
-  for _ in 1..repeats_to_confirm {
-    if repeats.all((_, count) => count >= repeats_to_confirm) { break }
+  for _ in 1..repeats.for_test {
+    if repeated.all((_, count) => count >= repeats.for_test) { break }
     tests.retain(saved => {
-      saved.recipe.steps.all(step => repeats[step.operation.name] >= repeats_to_confirm)
-        or @passes(saved, edit repeats, perform)
+      saved.recipe.steps.all(step => repeated[step.operation.name] >= repeats.for_test)
+        or @passes(saved, edit repeated, perform)
     })
   }
 
@@ -261,7 +258,7 @@ fn Search.confirm_tests<Value: Copy + Owned + Shown, E: Copy>(
 fn Search.passes<Value: Copy + Owned + Shown, E: Copy>(
   edit self,
   saved: RegressionTest,
-  edit repeats: Map<Text, Int>,
+  edit repeated: Map<Text, Int>,
   perform: concurrent fn(Str, [Value]) -> Outcome<Value> fails E,
 ) -> Bool fails E | Interrupted {
   if find_regression(@interface, saved, perform) is some(regression) {
@@ -270,7 +267,7 @@ fn Search.passes<Value: Copy + Owned + Shown, E: Copy>(
     return false
   }
 
-  for step in saved.recipe.steps { repeats.increment(step.operation.name) }
+  for step in saved.recipe.steps { repeated.increment(step.operation.name) }
   true
 }
 
@@ -348,8 +345,8 @@ fn Search.find_flake<Value: Copy + Owned + Shown, E: Copy>(
 ) -> Flake? fails E | Interrupted {
   claim if succeeds and result is none { was_rejected<Value>(saved) }
 
-  for repeats in 0..repeats_to_confirm {
-    invariant repeats == 0 or was_rejected<Value>(saved)
+  for done in 0..repeats.for_test {
+    invariant done == 0 or was_rejected<Value>(saved)
 
     rerun = run(@interface, saved.recipe, perform)
     at = saved.first_change(rerun) else continue

@@ -7,6 +7,7 @@ import ./quoting { legible }
 import ./recipes { Recipe }
 import ./regressions { Change, RegressionTest, can_take, is_listed }
 import ./rejections { RejectionTest }
+import ./repeats
 import ./runs { Run, run }
 import ./suites { Entry }
 
@@ -61,11 +62,6 @@ spec fn is_outdated<Value: Copy + Owned + Shown>(
       and every check in interface.checks { check.name != name })
 }
 
-// A coin toss repeats ten times in one try of 1,024. Each run that runs away is slow.
-fn repeats_to_confirm(first: Run) -> Int {
-  if first.faults().any(fault => fault.is_runaway()) { 1 } else { 10 }
-}
-
 internal fn recheck_entry<Value: Copy + Owned + Shown, E: Copy>(
   interface: Interface<Value>,
   entry: Entry,
@@ -103,7 +99,7 @@ internal fn recheck_entry<Value: Copy + Owned + Shown, E: Copy>(
 
   first = run(interface, recipe, perform)
   if entry is :failure(_) or first != entry.recorded() {
-    for _ in 0..repeats_to_confirm(first) {
+    for _ in 0..repeats.for_recheck(first.faults()) {
       repeat = run(interface, recipe, perform)
       if repeat != first { return Rechecked { entry, runs: [first, repeat] } }
     }
