@@ -6,6 +6,7 @@ pub module
 import ./src/calls
 import ./src/failures
 import ./src/faults
+import ./src/flakes
 import ./src/interfaces
 import ./src/rechecks
 import ./src/recipes
@@ -38,7 +39,7 @@ pub type Regression = regressions.Regression
 pub type RegressionTest = regressions.RegressionTest
 pub type RejectionTest = rejections.RejectionTest
 
-pub type Flake = reports.Flake
+pub type Flake = flakes.Flake
 pub type Options = searches.Options
 pub type Positive = searches.Positive
 pub type Report = reports.Report

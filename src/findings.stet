@@ -3,9 +3,9 @@
 import ./calls { Interrupted, Outcome }
 import ./failures { Failure, reproduce, trim, was_seen, was_trimmed }
 import ./faults { Fault }
+import ./flakes { Flake }
 import ./interfaces { Interface }
 import ./recipes { Recipe }
-import ./reports { Flake }
 
 // A reason with a value in it may differ for each seed, and trimming tries them all.
 const max_added_reasons = 10
@@ -104,9 +104,7 @@ fn Findings.confirm<Value: Copy + Owned + Shown, E: Copy>(
   if trial.failure is some(failure) {
     untrimmed[(copy failure.operation(), copy fault)] = failure
   } else {
-    cause = recipe.steps[trial.last_run.departure_from(sighting.results)].operation.name
-    earlier_cause = if cause != sighting.operation() { some(copy cause) } else { none }
-    @note_flake(Flake { recipe, fault, earlier_cause })
+    @note_flake(Flake.of(recipe, sighting.results, trial.last_run, fault))
   }
 }
 

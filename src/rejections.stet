@@ -14,8 +14,6 @@ pub spec fn was_rejected<Value: Copy + Owned + Shown>(saved: RejectionTest) -> B
   }
 }
 
-// Returns the position of the first step that did something else in a run, if any did.
-internal fn RejectionTest.first_change(self, rerun: Run) -> Size? {
-  if rerun.results == @results and rerun.ending is :rejected { return none }
-  rerun.departure_from(@results)
+internal fn RejectionTest.passes(self, rerun: Run) -> Bool {
+  rerun.results == @results and rerun.ending is :rejected
 }

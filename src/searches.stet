@@ -6,13 +6,14 @@ import tasks
 import ./calls { Interrupted, Outcome, Product, attempt }
 import ./failures { Failure }
 import ./findings { Findings, has_as_short, is_reportable }
+import ./flakes { Flake, avoids_causes, flaky_operations, without_flaky }
 import ./interfaces { Interface }
 import ./pools { Draw, Pick, Pool, stand_for }
 import ./recipes { Kind, Operation, Seed, Step, is_supplied }
-import ./regressions { RegressionTest, find_regression, was_confirmed }
+import ./regressions { RegressionTest, was_confirmed }
 import ./rejections { RejectionTest, was_rejected }
-import ./reports { Flake, Report, Unsupplied, avoids_causes, flake_causes, without_flaky }
 import ./repeats
+import ./reports { Report, Unsupplied }
 import ./runs { run }
 import ./schedules { Progress, Tally, pick }
 import ./shortlists { Shortlist }
@@ -261,9 +262,9 @@ fn Search.passes<Value: Copy + Owned + Shown, E: Copy>(
   edit repeated: Map<Text, Int>,
   perform: concurrent fn(Str, [Value]) -> Outcome<Value> fails E,
 ) -> Bool fails E | Interrupted {
-  if find_regression(@interface, saved, perform) is some(regression) {
-    fault = if regression.change is :faulty([first, ..]) { some(copy first) } else { none }
-    @findings.note_flake(Flake { recipe: saved.recipe.leading_to(regression.step), fault })
+  rerun = run(@interface, saved.recipe, perform)
+  if rerun.results != saved.results {
+    @findings.note_flake(Flake.of(saved.recipe, saved.results, rerun))
     return false
   }
 
@@ -293,7 +294,7 @@ fn Search.confirm_rejections<Value: Copy + Owned + Shown, E: Copy>(
       tests += @choose_rejections(name, perform)
     }
 
-    flaky = flake_causes(@findings.flakes.values())
+    flaky = flaky_operations(@findings.flakes.values(), :rejection)
     if tests.all(saved => not saved.recipe.calls_any(flaky)) { return tests }
   }
 }
@@ -312,7 +313,7 @@ fn Search.choose_rejections<Value: Copy + Owned + Shown, E: Copy>(
   claim identical(@findings.failures, old @findings.failures)
 
   var tests = Map<List<Frozen<Seed>>, RejectionTest>(), lapses = Map<Text, Int>()
-  var avoided = flake_causes(@findings.flakes.values())
+  var avoided = flaky_operations(@findings.flakes.values(), :rejection)
   for step in @pool.rejected_calls(operation) {
     if tests.size >= @options.rejections_per_operation { break }
     if @pool.history.leading_to(step).calls_any(avoided) { continue }
@@ -349,9 +350,7 @@ fn Search.find_flake<Value: Copy + Owned + Shown, E: Copy>(
     invariant done == 0 or was_rejected<Value>(saved)
 
     rerun = run(@interface, saved.recipe, perform)
-    at = saved.first_change(rerun) else continue
-    fault = if at == rerun.results.size { rerun.faults().first() } else { none }
-    return Flake { recipe: saved.recipe.leading_to(saved.recipe.steps[at]), fault }
+    if not saved.passes(rerun) { return Flake.of(saved.recipe, saved.results, rerun) }
   }
 
   none

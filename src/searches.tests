@@ -1,6 +1,7 @@
 import tasks
 
 import ./interfaces { Call }
+import ./regressions { find_regression }
 import /support/arithmetic { arithmetic, avoids, calculate, is_below }
 import /support/helpers { CallCounts, Calls, Offline }
 
