@@ -138,7 +138,7 @@ fn contain<T: Copy + Owned, E: Copy>(
     return :stopped(match report.reason {
       :panic => :panicked
       :cpu => :out_of_time
-      :memory if not report.out_of_shared_memory and has_room(limits.memory) => :out_of_memory
+      :memory if not report.out_of_shared_memory and has_memory_for(limits.memory) => :out_of_memory
       :memory => fail Interrupted { is_out_of_memory: true }
       :canceled | :shutdown => fail Interrupted {}
     })
@@ -151,7 +151,7 @@ fn contain<T: Copy + Owned, E: Copy>(
 
 // Whether the program, and any limit around this task, leave room for this many bytes. A stop
 // doesn't say whose limit it was, so this asks for them. They're never touched, so that's quick.
-fn has_room(bytes: Int) -> Bool fails Interrupted {
+fn has_memory_for(bytes: Int) -> Bool fails Interrupted {
   if bytes > Size.max_items() { return false }
 
   // The room is returned, since the compiler leaves out a list that goes nowhere.

@@ -13,15 +13,15 @@ const sharing_chance = 0.25
 
 // Names a value by its position among the seeds or the results. Unlike a Source, it's quick to hash
 // however large a seed is.
-internal type Pick = seed(Size) | result(Size)
+internal type ValueId = seed(Size) | result(Size)
 
-// A call, with the picks that its arguments stand for.
-internal data Draw { step: Step, picks: List<Pick> }
+// A call, with the ids of its arguments.
+internal data Draw { step: Step, ids: List<ValueId> }
 
-// Whether these sources name the very values that were picked.
-internal spec fn stand_for(sources: [Source], picks: [Pick], seeds: [Frozen<Seed>]) -> Bool {
-  sources.size == picks.size and every position, pick in picks {
-    match pick {
+// Whether these sources name the very values that have these ids.
+internal spec fn stand_for(sources: [Source], ids: [ValueId], seeds: [Frozen<Seed>]) -> Bool {
+  sources.size == ids.size and every position, id in ids {
+    match id {
       :seed(at) => at < seeds.size and sources[position] == :seed(seeds[at])
       :result(at) => sources[position] == :result(at)
     }
@@ -37,7 +37,7 @@ internal type Pool<Value: Owned> {
   shelves: Map<Kind, Shelf>,
 
   // The arguments of each step in the history.
-  picks: List<List<Pick>> = [],
+  argument_ids: List<List<ValueId>> = [],
 
   // The positions of the results that are too large to record, and so mustn't be printed here.
   unrecorded: Set<Size> = Set(),
@@ -53,52 +53,52 @@ internal type Pool<Value: Owned> {
   }
 
 // The values of one kind, by the lengths of their shortest known recipes, and by their texts.
-type Shelf { by_length: Map<Size, Set<Pick>> = Map(), by_text: Map<Text, Entry> = Map() }
-type Entry { pick: Pick, length: Size }
+type Shelf { by_length: Map<Size, Set<ValueId>> = Map(), by_text: Map<Text, Shelved> = Map() }
+type Shelved { id: ValueId, length: Size }
 
-spec fn Shelf.has(self, pick: Pick) -> Bool {
-  any _, picks in @by_length { picks.has(pick) }
+spec fn Shelf.has(self, id: ValueId) -> Bool {
+  any _, ids in @by_length { ids.has(id) }
 }
 
 spec fn Shelf.holds_only(self, kind: Str, seeds: [Frozen<Seed>], steps: [Step]) -> Bool {
-  every pick: Pick {
-    if @has(pick) { is_of_kind(pick, kind, seeds, steps) }
+  every id: ValueId {
+    if @has(id) { is_of_kind(id, kind, seeds, steps) }
   }
 }
 
-fn is_of_kind(pick: Pick, kind: Str, seeds: [Frozen<Seed>], steps: [Step]) -> Bool {
-  match pick {
+fn is_of_kind(id: ValueId, kind: Str, seeds: [Frozen<Seed>], steps: [Step]) -> Bool {
+  match id {
     :seed(at) => at < seeds.size and seeds[at].kind == kind
     :result(at) => at < steps.size and steps[at].operation.result == kind
   }
 }
 
-fn Shelf.add(edit self, pick: Pick, take text: Text, length: Size) {
-  claim every other: Pick {
-    if @has(other) { other == pick or (old self).has(other) }
+fn Shelf.add(edit self, id: ValueId, take text: Text, length: Size) {
+  claim every other: ValueId {
+    if @has(other) { other == id or (old self).has(other) }
   }
 
   if @by_text.get(text) is some(longer) { @remove(longer) }
-  @by_length.get_or_insert(length, Set()).add(pick)
-  @by_text[text] = Entry { pick, length }
+  @by_length.get_or_insert(length, Set()).add(id)
+  @by_text[text] = Shelved { id, length }
 }
 
-fn Shelf.remove(edit self, entry: Entry) {
-  edit picks = @by_length.get(entry.length) else panic("each entry is filed under its length")
-  picks.swap_remove(entry.pick)
-  if picks.is_empty() { _ = @by_length.swap_remove(entry.length) }
+fn Shelf.remove(edit self, shelved: Shelved) {
+  edit ids = @by_length.get(shelved.length) else panic("each value is shelved under its length")
+  ids.swap_remove(shelved.id)
+  if ids.is_empty() { _ = @by_length.swap_remove(shelved.length) }
 }
 
 fn Shelf.least_length(self) -> Size { @by_length.keys().min() else panic("no shelf is empty") }
 
 // Draws a value whose recipe is shorter than `limit`, or else one of the shortest. Its length is
 // drawn first, or the many long recipes would crowd out the seeds.
-fn Shelf.draw(self, limit: Size, edit rng: Rng) -> Entry {
-  claim @has(result.pick)
+fn Shelf.draw(self, limit: Size, edit rng: Rng) -> Shelved {
+  claim @has(result.id)
 
   length = rng.choice(@by_length.keys().filter(other => other < limit)) else @least_length()
-  picks = @by_length.get(length) else panic("the length came from this shelf")
-  Entry { pick: picks.key_at(rng.below(picks.size)), length }
+  ids = @by_length.get(length) else panic("the length came from this shelf")
+  Shelved { id: ids.key_at(rng.below(ids.size)), length }
 }
 
 internal fn Pool.new(seeds: [Seed]) -> Pool<Value> {
@@ -131,7 +131,7 @@ internal fn Pool.missing_kinds(self, operation: Operation) -> List<Kind> {
 
 // Keeps the result of a call that passed, if it's new for its kind. A shorter way to a known value
 // takes the old way's place, which keeps later recipes short and leaves more room to extend them.
-internal fn Pool.offer(edit self, take step: Step, picks: [Pick], take product: Product<Value>) {
+internal fn Pool.offer(edit self, take step: Step, ids: [ValueId], take product: Product<Value>) {
   proved require is_supplied(step, @history.steps, @history.steps.size)
 
   // A step is only ever kept beside its own result, and nothing that's kept is changed.
@@ -150,7 +150,7 @@ internal fn Pool.offer(edit self, take step: Step, picks: [Pick], take product: 
   shelf.add(:result(@results.size), product.text, length)
   if not product.is_recorded { @unrecorded.add(@results.size) }
   @history.push(step)
-  @picks.push(picks)
+  @argument_ids.push(ids)
   @results.push(product.value)
 }
 
@@ -219,77 +219,75 @@ internal fn Pool.length_of(self, step: Step) -> Size { @history.needed_by(step.a
 // recipe fits in `max_length`, and is only longer if each argument is one of the shortest of its
 // kind.
 internal fn Pool.draw(self, operation: Operation, max_length: Size, edit rng: Rng) -> Draw {
-  claim result.step.operation == operation
-    and stand_for(result.step.arguments, result.picks, @seeds)
+  claim result.step.operation == operation and stand_for(result.step.arguments, result.ids, @seeds)
   claim is_supplied(result.step, @history.steps, @history.steps.size)
 
-  var entries = List<Entry>()
+  var drawn = List<Shelved>()
   for done, kind in operation.arguments {
-    invariant entries.size == done and @are_of_kinds(entries, operation.arguments)
+    invariant drawn.size == done and @are_of_kinds(drawn, operation.arguments)
 
-    entries.push(@shelf(kind).draw(max_length, edit rng))
+    drawn.push(@shelf(kind).draw(max_length, edit rng))
   }
 
   // The arguments give way one by one, so the last keeps most of the room.
-  var order = List.filled_by(entries.size, at => at)
+  var order = List.filled_by(drawn.size, at => at)
   rng.shuffle(edit order)
   for at in order {
-    invariant entries.size == operation.arguments.size
-      and @are_of_kinds(entries, operation.arguments)
+    invariant drawn.size == operation.arguments.size and @are_of_kinds(drawn, operation.arguments)
 
     shelf = @shelf(operation.arguments[at])
-    while entries[at].length > shelf.least_length() and not @has_room(entries, max_length) {
-      entries[at] = shelf.draw(entries[at].length, edit rng)
+    while drawn[at].length > shelf.least_length() and not @fits_length(drawn, max_length) {
+      drawn[at] = shelf.draw(drawn[at].length, edit rng)
     }
   }
 
-  var picks = entries.map(entry => entry.pick)
-  if picks.size > 1 and rng.chance(sharing_chance) {
-    at = rng.below(picks.size)
-    related = @ingredients(picks[..at] + picks[at + 1..], operation.arguments[at])
-    if not related.is_empty() { picks[at] = related[rng.below(related.size)] }
+  var ids = drawn.map(shelved => shelved.id)
+  if ids.size > 1 and rng.chance(sharing_chance) {
+    at = rng.below(ids.size)
+    related = @ingredients(ids[..at] + ids[at + 1..], operation.arguments[at])
+    if not related.is_empty() { ids[at] = related[rng.below(related.size)] }
   }
 
-  Draw { step: @step_of(operation, picks), picks }
+  Draw { step: @step_of(operation, ids), ids }
 }
 
-spec fn Pool.are_of_kinds(self, entries: [Entry], kinds: [Kind]) -> Bool {
-  every at, entry in entries {
-    at < kinds.size and is_of_kind(entry.pick, kinds[at], @seeds, @history.steps)
+spec fn Pool.are_of_kinds(self, drawn: [Shelved], kinds: [Kind]) -> Bool {
+  every at, shelved in drawn {
+    at < kinds.size and is_of_kind(shelved.id, kinds[at], @seeds, @history.steps)
   }
 }
 
-fn Pool.step_of(self, operation: Operation, picks: [Pick]) -> Step {
-  proved require picks.size == operation.arguments.size and every at, pick in picks {
-    is_of_kind(pick, operation.arguments[at], @seeds, @history.steps)
+fn Pool.step_of(self, operation: Operation, ids: [ValueId]) -> Step {
+  proved require ids.size == operation.arguments.size and every at, id in ids {
+    is_of_kind(id, operation.arguments[at], @seeds, @history.steps)
   }
 
-  claim result.operation == operation and stand_for(result.arguments, picks, @seeds)
+  claim result.operation == operation and stand_for(result.arguments, ids, @seeds)
   claim is_supplied(result, @history.steps, @history.steps.size)
 
-  Step { operation, arguments: @sources_of(picks) }
+  Step { operation, arguments: @sources_of(ids) }
 }
 
-fn Pool.sources_of(self, picks: [Pick]) -> List<Source> {
-  claim stand_for(result, picks, @seeds)
+fn Pool.sources_of(self, ids: [ValueId]) -> List<Source> {
+  claim stand_for(result, ids, @seeds)
 
-  picks.map(pick => match pick {
+  ids.map(id => match id {
     :seed(at) => Source.seed(@seeds[at])
     :result(at) => :result(at)
   })
 }
 
 // Whether a call on these values fits. Their lengths can't be added up, since they may share steps.
-fn Pool.has_room(self, entries: [Entry], max_length: Size) -> Bool {
-  @history.needed_by(@sources_of(entries.map(entry => entry.pick))).size < max_length
+fn Pool.fits_length(self, drawn: [Shelved], max_length: Size) -> Bool {
+  @history.needed_by(@sources_of(drawn.map(shelved => shelved.id))).size < max_length
 }
 
 // Lists the values of one kind that are among these arguments, or went into making them.
-fn Pool.ingredients(self, arguments: [Pick], kind: Str) -> List<Pick> {
-  claim every pick in result { is_of_kind(pick, kind, @seeds, @history.steps) }
+fn Pool.ingredients(self, arguments: [ValueId], kind: Str) -> List<ValueId> {
+  claim every id in result { is_of_kind(id, kind, @seeds, @history.steps) }
 
-  earlier = @history.needed_by(@sources_of(arguments)).flat_map(at => @picks[at])
-  (arguments + earlier).filter(pick => is_of_kind(pick, kind, @seeds, @history.steps))
+  earlier = @history.needed_by(@sources_of(arguments)).flat_map(at => @argument_ids[at])
+  (arguments + earlier).filter(id => is_of_kind(id, kind, @seeds, @history.steps))
 }
 
 fn Pool.shelf(self, kind: Str) -> read Shelf {

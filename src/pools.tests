@@ -4,9 +4,13 @@ fn product(value: Int) -> Product<Int> { Product { value, text: "{value}" } }
 
 // Offers a call and its result. These pools have at most one seed.
 fn offer_call(edit pool: Pool<Int>, step: Step, value: Int) {
-  picks =
-    step.arguments.map(source => if source is :result(at) { Pick.result(at) } else { :seed(0) })
-  pool.offer(step, picks, product(value))
+  ids = step.arguments.map(source => if source is :result(at) {
+    ValueId.result(at)
+  } else {
+    :seed(0)
+  })
+
+  pool.offer(step, ids, product(value))
 }
 
 // Returns a pool of the numbers from 1 to `top`, each made by adding 1 to the one before.
@@ -64,10 +68,10 @@ test "the limit gives way to an argument that has no shorter recipe" {
 type Limit = Int where 0 <= it <= 8
 
 // Builds a pool with no seeds, in which each step adds two earlier results, or starts afresh.
-fn tangled(picks: [(u8, u8)]) -> Pool<Int> {
+fn tangled(pairs: [(u8, u8)]) -> Pool<Int> {
   var pool = Pool<Int>.new([])
   offer_call(edit pool, step_of("start"), 0)
-  for at, (left, right) in picks {
+  for at, (left, right) in pairs {
     line = if left % 4 == 3 { "start" } else { "add v{left % (at + 1)} v{right % (at + 1)}" }
     offer_call(edit pool, step_of(line), at + 1)
   }
@@ -76,10 +80,10 @@ fn tangled(picks: [(u8, u8)]) -> Pool<Int> {
 }
 
 test "every call whose recipe fits is drawn, and a longer one has only the shortest arguments" (
-  picks: [(u8, u8); 5],
+  pairs: [(u8, u8); 5],
   max_length: Limit,
 ) {
-  pool = tangled(picks)
+  pool = tangled(pairs)
   var expected = Set<Step>(), allowed = Set<Step>()
   for left in 0..pool.results.size {
     for right in 0..pool.results.size {

@@ -8,7 +8,7 @@ import ./failures { Failure }
 import ./findings { Findings, has_as_short, is_reportable }
 import ./flakes { Flake, avoids_causes, flaky_operations, without_flaky }
 import ./interfaces { Interface }
-import ./pools { Draw, Pick, Pool, stand_for }
+import ./pools { Draw, Pool, ValueId, stand_for }
 import ./recipes { Kind, Operation, Seed, Step, is_supplied }
 import ./regressions { RegressionTest, was_confirmed }
 import ./rejections { RejectionTest, was_rejected }
@@ -56,7 +56,7 @@ type Search<Value: Copy + Owned + Shown> {
   stock: Stock<Value>,
   rng: Rng,
   ready: List<Size> = [],
-  tried: Set<(Size, List<Pick>)> = Set(),
+  tried: Set<(Size, List<ValueId>)> = Set(),
   findings: Findings = Findings.new(),
 }
 
@@ -143,7 +143,7 @@ fn Search.take_turn<Value: Copy + Owned + Shown, E: Copy>(
   claim identical(@interface, old @interface) and @has_its_seeds()
   claim if succeeds and (old self).tracks_kinds() { @tracks_kinds() }
 
-  Draw { step, picks } = @draw_untried(chosen) else {
+  Draw { step, ids } = @draw_untried(chosen) else {
     @progress[chosen].idle_turns += 1
 
     // There's no call to notice a cancel, and there may never be another.
@@ -151,13 +151,13 @@ fn Search.take_turn<Value: Copy + Owned + Shown, E: Copy>(
     return
   }
 
-  arguments = @stock.lend(picks, @pool.results)
+  arguments = @stock.lend(ids, @pool.results)
   prove @interface.are_named_by(arguments, step, @pool.results)
   attempted = attempt(@interface, step.operation.name, arguments, perform)
-  @stock.take_back(picks, arguments)
+  @stock.take_back(ids, arguments)
   @progress[chosen].record(attempted)
   match take attempted {
-    :passed(product) => @keep(chosen, step, picks, product)
+    :passed(product) => @keep(chosen, step, ids, product)
     :rejected => if @pool.can_record(step) { @pool.note_rejected(step) }
     :faulty(faults) => {
       for fault in faults {
@@ -180,7 +180,7 @@ fn Search.keep(
   edit self,
   chosen: Size,
   take step: Step,
-  picks: [Pick],
+  ids: [ValueId],
   take product: Product<Value>,
 ) {
   proved require is_supplied(step, @pool.history.steps, @pool.history.steps.size)
@@ -207,20 +207,20 @@ fn Search.keep(
   // A kind's first value is kept at any size, so that the limits leave no operation unsupplied.
   if not is_small and not is_new_kind { return }
 
-  @pool.offer(step, picks, product)
+  @pool.offer(step, ids, product)
   if is_new_kind { @update_ready() }
 }
 
 fn Search.draw_untried(edit self, chosen: Size) -> Draw? {
-  claim if result is some(Draw { step, picks }) {
+  claim if result is some(Draw { step, ids }) {
     step.operation == @operations[chosen]
-      and stand_for(step.arguments, picks, @pool.seeds)
+      and stand_for(step.arguments, ids, @pool.seeds)
       and is_supplied(step, @pool.history.steps, @pool.history.steps.size)
   }
 
   for _ in 0..draws_per_turn {
     draw = @pool.draw(@operations[chosen], @options.max_length, edit @rng)
-    if @tried.put((chosen, draw.picks)) { return draw }
+    if @tried.put((chosen, draw.ids)) { return draw }
   }
 
   none

@@ -1,7 +1,7 @@
 // Supplies the values for a turn's arguments, without copying a seed each time.
 
 import ./interfaces { Interface }
-import ./pools { Pick }
+import ./pools { ValueId }
 
 // A call needs its arguments side by side, so they can't be borrowed. `spares` has the copies of
 // each seed that earlier calls have finished with.
@@ -17,21 +17,20 @@ internal fn Stock.new(interface: Interface<Value>) -> Stock<Value> {
   Stock { interface, spares: List.filled(interface.seeds.size, List<Value>()) }
 }
 
-// Whether this is the very seed or result that was picked.
-internal spec fn Stock.is_picked(self, value: Value, pick: Pick, results: [Value]) -> Bool {
-  match pick {
+// Whether this is the very seed or result that has this id.
+internal spec fn Stock.is_value_of(self, value: Value, id: ValueId, results: [Value]) -> Bool {
+  match id {
     :seed(at) => at < @interface.seeds.size and identical(value, @interface.seeds.value_at(at))
     :result(at) => at < results.size and identical(value, results[at])
   }
 }
 
-internal fn Stock.lend(edit self, picks: [Pick], results: [Value]) -> List<Value> {
-  claim result.size == picks.size
-    and every at, pick in picks { @is_picked(result[at], pick, results) }
+internal fn Stock.lend(edit self, ids: [ValueId], results: [Value]) -> List<Value> {
+  claim result.size == ids.size and every at, id in ids { @is_value_of(result[at], id, results) }
 
   var arguments = List<Value>()
-  for pick in picks {
-    arguments.push(match pick {
+  for id in ids {
+    arguments.push(match id {
       :seed(at) => @spares[at].pop() else @interface.seeds.value_at(at)
       :result(at) => results[at]
     })
@@ -40,12 +39,12 @@ internal fn Stock.lend(edit self, picks: [Pick], results: [Value]) -> List<Value
   arguments
 }
 
-internal fn Stock.take_back(edit self, picks: [Pick], take arguments: List<Value>) {
-  proved require arguments.size == picks.size and every at, pick in picks {
-    if pick is :seed(_) { @is_picked(arguments[at], pick, []) }
+internal fn Stock.take_back(edit self, ids: [ValueId], take arguments: List<Value>) {
+  proved require arguments.size == ids.size and every at, id in ids {
+    if id is :seed(_) { @is_value_of(arguments[at], id, []) }
   }
 
   for position, value in take arguments {
-    if picks[position] is :seed(at) { @spares[at].push(value) }
+    if ids[position] is :seed(at) { @spares[at].push(value) }
   }
 }
