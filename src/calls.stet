@@ -4,6 +4,7 @@ import tasks
 
 import ./faults { Fault }
 import ./interfaces { Call, Interface }
+import ./products { Product }
 
 // What the maintainer's function says about a call.
 // - `rejected`: the library properly refused these arguments, which isn't a bug.
@@ -26,11 +27,6 @@ pub Interrupted is Shown {
     "the calls were interrupted{cause}"
   }
 }
-
-// Stands in for the text of a result that's too large to record.
-internal const unrecorded_text = "(too large to record)"
-
-internal data Product<Value> { value: Value, text: Text, is_recorded: Bool = true }
 
 // A call has passed only if it returned and every check held.
 internal type Attempt<Value> = passed(Product<Value>) | rejected | faulty(List<Fault>)
@@ -59,7 +55,7 @@ internal fn attempt<Value: Copy + Owned + Shown, E: Copy>(
 
   product = match take print(interface.limits, value) {
     :text(text) => Product { value, text }
-    :too_large => Product { value, text: unrecorded_text, is_recorded: false }
+    :too_large => Product { value, text: none }
     :faulty(fault) => return :faulty([fault])
   }
 

@@ -2,7 +2,7 @@
 
 import random { Rng }
 
-import ./calls { Product, unrecorded_text }
+import ./products { Product, as_recorded }
 import ./recipes { Kind, Operation, Recipe, Seed, Source, Step, is_supplied }
 import ./regressions { RegressionTest }
 import ./rejections { RejectionTest }
@@ -39,8 +39,9 @@ internal type Pool<Value: Owned> {
   // The arguments of each step in the history.
   argument_ids: List<List<ValueId>> = [],
 
-  // The positions of the results that are too large to record, and so mustn't be printed here.
-  unrecorded: Set<Size> = Set(),
+  // Where each result's text is in its shelf's `by_text`, if its Product had one. A text may be too
+  // large to keep twice.
+  text_positions: List<Size?> = [],
 
   // Each operation's rejected calls, with their recipes' lengths. They're never extended. They're
   // all kept, since any of the shortest may turn out to call something flaky.
@@ -73,14 +74,17 @@ fn is_of_kind(id: ValueId, kind: Str, seeds: [Frozen<Seed>], steps: [Step]) -> B
   }
 }
 
-fn Shelf.add(edit self, id: ValueId, take text: Text, length: Size) {
+// Returns the text's position in `by_text`, which never changes.
+fn Shelf.add(edit self, id: ValueId, take text: Text, length: Size) -> Size {
   claim every other: ValueId {
     if @has(other) { other == id or (old self).has(other) }
   }
 
-  if @by_text.get(text) is some(longer) { @remove(longer) }
+  known = @by_text.position(text)
+  if known is some(at) { @remove(@by_text.value_at(at)) }
   @by_length.get_or_insert(length, Set()).add(id)
   @by_text[text] = Shelved { id, length }
+  known else (@by_text.size - 1)
 }
 
 fn Shelf.remove(edit self, shelved: Shelved) {
@@ -112,7 +116,7 @@ internal fn Pool.new(seeds: [Seed]) -> Pool<Value> {
   shared_seeds = seeds.map(seed => Frozen.of(seed))
   var shelves = Map<Kind, Shelf>()
   for at, seed in seeds {
-    shelves.get_or_insert(seed.kind, Shelf {}).add(:seed(at), seed.text, 0)
+    _ = shelves.get_or_insert(seed.kind, Shelf {}).add(:seed(at), seed.text, 0)
   }
 
   Pool { seeds: shared_seeds, history: Recipe.new(), results: [], shelves }
@@ -144,11 +148,13 @@ internal fn Pool.offer(edit self, take step: Step, ids: [ValueId], take product:
   }
 
   length = @length_of(step)
+  has_text = product.text is not none
+  text = as_recorded(take product.text)
   edit shelf = @shelves.get_or_insert(step.operation.result, Shelf {})
-  if shelf.by_text.get(product.text) is some(known) and known.length <= length { return }
+  if shelf.by_text.get(text) is some(known) and known.length <= length { return }
 
-  shelf.add(:result(@results.size), product.text, length)
-  if not product.is_recorded { @unrecorded.add(@results.size) }
+  position = shelf.add(:result(@results.size), text, length)
+  @text_positions.push(if has_text { position } else { none })
   @history.push(step)
   @argument_ids.push(ids)
   @results.push(product.value)
@@ -157,7 +163,7 @@ internal fn Pool.offer(edit self, take step: Step, ids: [ValueId], take product:
 internal fn Pool.note_rejected(edit self, take step: Step) {
   proved require is_supplied(step, @history.steps, @history.steps.size)
 
-  length = @length_of(step)
+  length = @recordable_length(step) else return
   @rejected.get_or_insert(step.operation.name, []).push((length, step))
 }
 
@@ -170,11 +176,7 @@ internal fn Pool.rejected_calls(self, operation: Str) -> List<Step> {
 }
 
 // Returns a call's recipe as a test, with the results that its steps gave during the search.
-internal fn Pool.test_of<Value: Owned + Shown>(
-  self,
-  step: Step,
-  take result: Text,
-) -> RegressionTest {
+internal fn Pool.test_of(self, step: Step, take result: Text) -> RegressionTest {
   proved require is_supplied(step, @history.steps, @history.steps.size)
 
   var results = @results_before(step)
@@ -183,7 +185,7 @@ internal fn Pool.test_of<Value: Owned + Shown>(
 }
 
 // Does the same for a call that was rejected.
-internal fn Pool.rejection_of<Value: Owned + Shown>(self, step: Step) -> RejectionTest {
+internal fn Pool.rejection_of(self, step: Step) -> RejectionTest {
   proved require is_supplied(step, @history.steps, @history.steps.size)
 
   RejectionTest { recipe: @history.leading_to(step), results: @results_before(step) }
@@ -191,25 +193,29 @@ internal fn Pool.rejection_of<Value: Owned + Shown>(self, step: Step) -> Rejecti
 
 // Names the values that a call is given by how they print, as seeds are named. A seed's text is
 // shared, since each of an operation's rejection tests may have the same large one.
-internal fn Pool.printed_arguments<Value: Owned + Shown>(self, step: Step) -> List<Frozen<Seed>> {
+internal fn Pool.printed_arguments(self, step: Step) -> List<Frozen<Seed>> {
   step.arguments.map(source => match source {
     :seed(seed) => seed
-    :result(at) => Frozen.of(Seed { kind: @history.steps[at].operation.result, text: @text_at(at) })
+    :result(at) =>
+      Frozen.of(Seed { kind: @history.steps[at].operation.result, text: as_recorded(@text_at(at)) })
   })
 }
 
-internal fn Pool.results_before<Value: Owned + Shown>(self, step: Step) -> List<Text> {
-  @history.needed_by(step.arguments).map(at => @text_at(at))
+internal fn Pool.results_before(self, step: Step) -> List<Text> {
+  @history.needed_by(step.arguments).map(at => as_recorded(@text_at(at)))
 }
 
-fn Pool.text_at<Value: Owned + Shown>(self, at: Size) -> Text {
-  if @unrecorded.has(at) { unrecorded_text } else { "{@results[at]}" }
+// Returns how a result prints, or none if it's too large to record.
+fn Pool.text_at(self, at: Size) -> Str? {
+  position = try @text_positions[at]
+  @shelf(@history.steps[at].operation.result).by_text.key_at(position)
 }
 
-// Whether a call can be a test. One that couldn't see an earlier result change would blame the
-// wrong step for that.
-internal fn Pool.can_record(self, step: Step) -> Bool {
-  @unrecorded.is_empty() or not @history.needed_by(step.arguments).any(at => @unrecorded.has(at))
+// Counts the steps in a call's recipe, unless an earlier result is too large to record. A test that
+// couldn't see that one change would blame the wrong step.
+internal fn Pool.recordable_length(self, step: Step) -> Size? {
+  earlier = @history.needed_by(step.arguments)
+  if earlier.any(at => @text_positions[at] is none) { none } else { earlier.size + 1 }
 }
 
 // Counts the steps in a call's recipe, including the call itself.

@@ -1,8 +1,9 @@
 // Runs a recipe from its seeds.
 
-import ./calls { Interrupted, Outcome, Product, attempt }
+import ./calls { Interrupted, Outcome, attempt }
 import ./faults { Fault }
 import ./interfaces { Interface }
+import ./products { Product, as_recorded, unrecorded_text }
 import ./recipes { Recipe }
 
 pub type Ending = passed | rejected | faulty(List<Fault>)
@@ -43,7 +44,7 @@ internal fn run<Value: Copy + Owned + Shown, E: Copy>(
 
   // The run says just what those calls did.
   claim if succeeds {
-    result.results == products<Value>().map(product => product.text)
+    result.results == products<Value>().map(product => product.text else unrecorded_text)
   }
 
   claim if succeeds {
@@ -62,7 +63,7 @@ internal fn run<Value: Copy + Owned + Shown, E: Copy>(
   var values = List<Value>(), results = List<Text>()
   for step in recipe.steps {
     invariant identical(values, products<Value>().map(product => product.value))
-    invariant results == products<Value>().map(product => product.text)
+    invariant results == products<Value>().map(product => product.text else unrecorded_text)
 
     match take attempt(
       interface,
@@ -72,7 +73,7 @@ internal fn run<Value: Copy + Owned + Shown, E: Copy>(
     ) {
       :passed(product) => {
         values.push(product.value)
-        results.push(product.text)
+        results.push(as_recorded(product.text))
       }
       :rejected => return Run { results, ending: :rejected }
       :faulty(faults) => return Run { results, ending: :faulty(faults) }

@@ -3,12 +3,13 @@
 import random { Rng }
 import tasks
 
-import ./calls { Interrupted, Outcome, Product, attempt }
+import ./calls { Interrupted, Outcome, attempt }
 import ./failures { Failure }
 import ./findings { Findings, has_as_short, is_reportable }
 import ./flakes { Flake, avoids_causes, flaky_operations, without_flaky }
 import ./interfaces { Interface }
 import ./pools { Draw, Pool, ValueId, stand_for }
+import ./products { Product }
 import ./recipes { Kind, Operation, Seed, Step, is_supplied }
 import ./regressions { RegressionTest, was_confirmed }
 import ./rejections { RejectionTest, was_rejected }
@@ -158,7 +159,7 @@ fn Search.take_turn<Value: Copy + Owned + Shown, E: Copy>(
   @progress[chosen].record(attempted)
   match take attempted {
     :passed(product) => @keep(chosen, step, ids, product)
-    :rejected => if @pool.can_record(step) { @pool.note_rejected(step) }
+    :rejected => @pool.note_rejected(step)
     :faulty(faults) => {
       for fault in faults {
         invariant @findings.adds_only_reportable(@interface, old @findings)
@@ -194,14 +195,13 @@ fn Search.keep(
   }
 
   is_new_kind = not @pool.has(step.operation.result)
-  is_small = product.is_recorded and product.text.size <= @options.max_value_size
-  if not product.is_recorded {
+  is_small = product.text is some(text) and text.size <= @options.max_value_size
+  if product.text is none {
     @progress[chosen].tally.unrecorded += 1
   } else if not is_small {
     @progress[chosen].tally.oversized += 1
-  } else if @pool.can_record(step) {
-    length = @pool.length_of(step)
-    @shortlists[chosen].offer(product.text, length, () => @pool.test_of(step, product.text))
+  } else if product.text is some(text) and @pool.recordable_length(step) is some(length) {
+    @shortlists[chosen].offer(text, length, () => @pool.test_of(step, text))
   }
 
   // A kind's first value is kept at any size, so that the limits leave no operation unsupplied.

@@ -1,8 +1,9 @@
 // Rechecks one entry of a suite, and judges what it does now.
 
-import ./calls { Interrupted, Outcome, unrecorded_text }
+import ./calls { Interrupted, Outcome }
 import ./faults { Fault }
 import ./interfaces { Interface }
+import ./products { may_lack_text, unrecorded_text }
 import ./quoting { legible }
 import ./recipes { Recipe }
 import ./regressions { Change, RegressionTest, can_take, is_listed }
@@ -171,7 +172,7 @@ pub fn Rechecked.verdict(self) -> Verdict {
   :failure(failure) = @entry else return :passed
 
   // A result that wasn't recorded may have changed, and then it wasn't the same call that passed.
-  if failure.results.has(unrecorded_text) { :changed } else { :fixed }
+  if may_lack_text(failure.results) { :changed } else { :fixed }
 }
 
 // Returns the result of each step that passed in the first run.
