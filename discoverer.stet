@@ -8,6 +8,7 @@ import ./src/failures
 import ./src/faults
 import ./src/flakes
 import ./src/interfaces
+import ./src/options as search_options
 import ./src/rechecks
 import ./src/recipes
 import ./src/regressions
@@ -40,8 +41,8 @@ pub type RegressionTest = regressions.RegressionTest
 pub type RejectionTest = rejections.RejectionTest
 
 pub type Flake = flakes.Flake
-pub type Options = searches.Options
-pub type Positive = searches.Positive
+pub type Options = search_options.Options
+pub type Positive = search_options.Positive
 pub type Report = reports.Report
 pub type Tally = schedules.Tally
 pub type Unsupplied = reports.Unsupplied

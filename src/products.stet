@@ -4,6 +4,10 @@
 // means for a result to be too large to record.
 internal data Product<Value> { value: Value, text: Text? }
 
+internal fn Product.prints_within(self, max_size: Size) -> Bool {
+  @text is some(text) and text.size <= max_size
+}
+
 // Runs, failures and saved suites have a plain text for every result, so this stands in for a
 // missing one.
 internal const unrecorded_text = "(too large to record)"

@@ -3,6 +3,7 @@
 import random { Rng }
 
 import ./calls { Attempt }
+import ./options { Options }
 
 // How an operation's calls ended. Runs for trimming and for confirming aren't counted.
 pub data Tally {
@@ -35,16 +36,27 @@ pub Tally is Shown {
 // `idle_turns` counts the turns since the operation last had arguments that it hadn't tried.
 internal data Progress { tally: Tally = Tally {}, idle_turns: Size = 0 }
 
-internal fn Progress.record<Value>(edit self, attempted: Attempt<Value>) {
+internal fn Progress.record<Value>(edit self, attempted: Attempt<Value>, options: Options) {
   @idle_turns = 0
   match attempted {
-    :passed(_) => @tally.passed += 1
+    :passed(product) => {
+      @tally.passed += 1
+      if product.text is none {
+        @tally.unrecorded += 1
+      } else if not product.prints_within(options.max_value_size) {
+        @tally.oversized += 1
+      }
+    }
     :rejected => @tally.rejected += 1
     :faulty(faults) => {
       @tally.failed += 1
       if faults.any(fault => fault.is_runaway()) { @tally.runaways += 1 }
     }
   }
+}
+
+internal fn Progress.is_retired(self, options: Options) -> Bool {
+  @tally.runaways + @tally.unrecorded >= options.max_runaways
 }
 
 // Idle turns count like successes. Otherwise an operation with no arguments, which can only succeed

@@ -18,7 +18,7 @@ test "an operation that has rarely succeeded is favored, and doesn't starve the 
 test "an operation with nothing new to try loses its favor until it has" {
   var idle = Progress { idle_turns: 1000 }
   expect 49 <= share(idle, passed(1000)) <= 51
-  idle.record(Attempt<Int>.rejected)
+  idle.record(Attempt<Int>.rejected, Options {})
   expect 74 <= share(idle, passed(1000)) <= 76
 }
 

@@ -8,6 +8,7 @@ import ./failures { Failure }
 import ./findings { Findings, has_as_short, is_reportable }
 import ./flakes { Flake, avoids_causes, flaky_operations, without_flaky }
 import ./interfaces { Interface }
+import ./options { Options }
 import ./pools { Draw, Pool, ValueId, stand_for }
 import ./products { Product }
 import ./recipes { Kind, Operation, Seed, Step, is_supplied }
@@ -19,28 +20,6 @@ import ./runs { run }
 import ./schedules { Progress, Tally, pick }
 import ./shortlists { Shortlist }
 import ./stocks { Stock }
-
-pub type Positive = Int where it >= 1
-
-pub data Options {
-  // Each turn makes at most one new call. Trimming and confirming make others.
-  turns: Size = 10_000,
-
-  // A recipe has no more steps than this, unless its arguments have no shorter recipes.
-  max_length: Size = 12,
-
-  // A result that prints as more bytes than this is checked, but isn't kept or made into a test.
-  // Operations such as `repeat` would otherwise fill the memory.
-  max_value_size: Size = 16 << 10,
-
-  // An operation gets no more turns once this many of its calls have exceeded the interface's
-  // limits or given a result that's too large to record, since each of those is slow.
-  max_runaways: Positive = 3,
-
-  tests_per_operation: Size = 20,
-  rejections_per_operation: Size = 3,
-  random_seed: Int = 0,
-}
 
 // Short recipes are drawn often and are soon used up, so one draw is often a call that was tried.
 const draws_per_turn = 8
@@ -156,7 +135,7 @@ fn Search.take_turn<Value: Copy + Owned + Shown, E: Copy>(
   prove @interface.are_named_by(arguments, step, @pool.results)
   attempted = attempt(@interface, step.operation.name, arguments, perform)
   @stock.take_back(ids, arguments)
-  @progress[chosen].record(attempted)
+  @progress[chosen].record(attempted, @options)
   match take attempted {
     :passed(product) => @keep(chosen, step, ids, product)
     :rejected => @pool.note_rejected(step)
@@ -173,7 +152,7 @@ fn Search.take_turn<Value: Copy + Owned + Shown, E: Copy>(
     }
   }
 
-  if @is_retired(chosen) { @update_ready() }
+  if @progress[chosen].is_retired(@options) { @update_ready() }
 }
 
 // Offers a call that passed to its operation's shortlist, and to the pool.
@@ -195,12 +174,8 @@ fn Search.keep(
   }
 
   is_new_kind = not @pool.has(step.operation.result)
-  is_small = product.text is some(text) and text.size <= @options.max_value_size
-  if product.text is none {
-    @progress[chosen].tally.unrecorded += 1
-  } else if not is_small {
-    @progress[chosen].tally.oversized += 1
-  } else if product.text is some(text) and @pool.recordable_length(step) is some(length) {
+  is_small = product.prints_within(@options.max_value_size)
+  if is_small and product.text is some(text) and @pool.recordable_length(step) is some(length) {
     @shortlists[chosen].offer(text, length, () => @pool.test_of(step, text))
   }
 
@@ -356,15 +331,12 @@ fn Search.find_flake<Value: Copy + Owned + Shown, E: Copy>(
   none
 }
 
-fn Search.is_retired(self, at: Size) -> Bool {
-  tally = @progress[at].tally
-  tally.runaways + tally.unrecorded >= @options.max_runaways
-}
-
 fn Search.update_ready(edit self) {
   @ready.clear()
   for at, operation in @operations {
-    if @pool.missing_kinds(operation).is_empty() and not @is_retired(at) { @ready.push(at) }
+    if @pool.missing_kinds(operation).is_empty() and not @progress[at].is_retired(@options) {
+      @ready.push(at)
+    }
   }
 }
 
