@@ -5,7 +5,6 @@ import random { Rng }
 import ./products { Product, as_recorded }
 import ./recipes { Kind, Operation, Recipe, Seed, Source, Step, is_supplied }
 import ./regressions { RegressionTest }
-import ./rejections { RejectionTest }
 
 // How often a call shares a value between its arguments, as remove(add(set, x), x) does. Separate
 // draws from a large pool would almost never do that.
@@ -42,16 +41,9 @@ internal type Pool<Value: Owned> {
   // Where each result's text is in its shelf's `by_text`, if its Product had one. A text may be too
   // large to keep twice.
   text_positions: List<Size?> = [],
-
-  // Each operation's rejected calls, with their recipes' lengths. They're never extended. They're
-  // all kept, since any of the shortest may turn out to call something flaky.
-  rejected: Map<Text, List<(Size, Step)>> = Map(),
 }
   claim @results.size == @history.steps.size
   claim every kind, shelf in @shelves { shelf.holds_only(kind, @seeds, @history.steps) }
-  claim every _, calls in @rejected {
-    every call in calls { is_supplied(call.1, @history.steps, @history.steps.size) }
-  }
 
 // The values of one kind, by the lengths of their shortest known recipes, and by their texts.
 type Shelf { by_length: Map<Size, Set<ValueId>> = Map(), by_text: Map<Text, Shelved> = Map() }
@@ -160,21 +152,6 @@ internal fn Pool.offer(edit self, take step: Step, ids: [ValueId], take product:
   @results.push(product.value)
 }
 
-internal fn Pool.note_rejected(edit self, take step: Step) {
-  proved require is_supplied(step, @history.steps, @history.steps.size)
-
-  length = @recordable_length(step) else return
-  @rejected.get_or_insert(step.operation.name, []).push((length, step))
-}
-
-// Lists an operation's rejected calls, shortest first, and then in the order that they were found.
-internal fn Pool.rejected_calls(self, operation: Str) -> List<Step> {
-  claim every step in result { is_supplied(step, @history.steps, @history.steps.size) }
-
-  calls = @rejected.get(operation) else return []
-  calls.sorted_by(call => call.0).map(call => call.1)
-}
-
 // Returns a call's recipe as a test, with the results that its steps gave during the search.
 internal fn Pool.test_of(self, step: Step, take result: Text) -> RegressionTest {
   proved require is_supplied(step, @history.steps, @history.steps.size)
@@ -184,29 +161,12 @@ internal fn Pool.test_of(self, step: Step, take result: Text) -> RegressionTest 
   RegressionTest { recipe: @history.leading_to(step), results }
 }
 
-// Does the same for a call that was rejected.
-internal fn Pool.rejection_of(self, step: Step) -> RejectionTest {
-  proved require is_supplied(step, @history.steps, @history.steps.size)
-
-  RejectionTest { recipe: @history.leading_to(step), results: @results_before(step) }
-}
-
-// Names the values that a call is given by how they print, as seeds are named. A seed's text is
-// shared, since each of an operation's rejection tests may have the same large one.
-internal fn Pool.printed_arguments(self, step: Step) -> List<Frozen<Seed>> {
-  step.arguments.map(source => match source {
-    :seed(seed) => seed
-    :result(at) =>
-      Frozen.of(Seed { kind: @history.steps[at].operation.result, text: as_recorded(@text_at(at)) })
-  })
-}
-
 internal fn Pool.results_before(self, step: Step) -> List<Text> {
   @history.needed_by(step.arguments).map(at => as_recorded(@text_at(at)))
 }
 
 // Returns how a result prints, or none if it's too large to record.
-fn Pool.text_at(self, at: Size) -> Str? {
+internal fn Pool.text_at(self, at: Size) -> Str? {
   position = try @text_positions[at]
   @shelf(@history.steps[at].operation.result).by_text.key_at(position)
 }

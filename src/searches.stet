@@ -6,13 +6,14 @@ import tasks
 import ./calls { Interrupted, Outcome, attempt }
 import ./failures { Failure }
 import ./findings { Findings, has_as_short, is_reportable }
-import ./flakes { Flake, avoids_causes, flaky_operations, without_flaky }
+import ./flakes { Flake, avoids_causes, without_flaky }
 import ./interfaces { Interface }
 import ./options { Options }
 import ./pools { Draw, Pool, ValueId, stand_for }
 import ./products { Product }
 import ./recipes { Kind, Operation, Seed, Step, is_supplied }
 import ./regressions { RegressionTest, was_confirmed }
+import ./rejection_choices { RejectedCalls }
 import ./rejections { RejectionTest, was_rejected }
 import ./repeats
 import ./reports { Report, Unsupplied }
@@ -37,6 +38,7 @@ type Search<Value: Copy + Owned + Shown> {
   rng: Rng,
   ready: List<Size> = [],
   tried: Set<(Size, List<ValueId>)> = Set(),
+  rejected: RejectedCalls = RejectedCalls.new(),
   findings: Findings = Findings.new(),
 }
 
@@ -82,6 +84,7 @@ pub fn discover<Value: Copy + Owned + Shown, E: Copy>(
   search.update_ready()
   for _ in 0..options.turns {
     invariant search.tracks_kinds() and search.has_its_seeds()
+    invariant search.rejected.are_supplied_by(search.pool.history)
     invariant every _, failure in search.findings.failures { is_reportable(interface, failure) }
 
     chosen = pick(search.ready, search.progress, edit search.rng) else break
@@ -89,7 +92,8 @@ pub fn discover<Value: Copy + Owned + Shown, E: Copy>(
   }
 
   tests = search.confirm_tests(perform)
-  rejection_tests = search.confirm_rejections(perform)
+  rejection_tests =
+    search.rejected.choose_tests(search.pool, interface, options, edit search.findings, perform)
   search.report(tests, rejection_tests)
 }
 
@@ -118,7 +122,8 @@ fn Search.take_turn<Value: Copy + Owned + Shown, E: Copy>(
   chosen: Size,
   perform: concurrent fn(Str, [Value]) -> Outcome<Value> fails E,
 ) fails E | Interrupted {
-  proved require @has_its_seeds()
+  proved require @has_its_seeds() and @rejected.are_supplied_by(@pool.history)
+  claim @rejected.are_supplied_by(@pool.history)
   claim if succeeds { @findings.adds_only_reportable(@interface, old @findings) }
   claim identical(@interface, old @interface) and @has_its_seeds()
   claim if succeeds and (old self).tracks_kinds() { @tracks_kinds() }
@@ -138,7 +143,7 @@ fn Search.take_turn<Value: Copy + Owned + Shown, E: Copy>(
   @progress[chosen].record(attempted, @options)
   match take attempted {
     :passed(product) => @keep(chosen, step, ids, product)
-    :rejected => @pool.note_rejected(step)
+    :rejected => @rejected.add(step, @pool)
     :faulty(faults) => {
       for fault in faults {
         invariant @findings.adds_only_reportable(@interface, old @findings)
@@ -245,90 +250,6 @@ fn Search.passes<Value: Copy + Owned + Shown, E: Copy>(
 
   for step in saved.recipe.steps { repeated.increment(step.operation.name) }
   true
-}
-
-// Chooses each operation's rejection tests. Running those may show that an operation is flaky after
-// a test that calls it was chosen, and then they're chosen again.
-fn Search.confirm_rejections<Value: Copy + Owned + Shown, E: Copy>(
-  edit self,
-  perform: concurrent fn(Str, [Value]) -> Outcome<Value> fails E,
-) -> List<RejectionTest> fails E | Interrupted {
-  claim if succeeds {
-    every saved in result {
-      was_rejected<Value>(saved) and avoids_causes(saved.recipe, @findings.flakes.values())
-    }
-  }
-
-  claim identical(@findings.failures, old @findings.failures)
-
-  loop {
-    var tests = List<RejectionTest>()
-    for name, _ in @interface.operations {
-      invariant every saved in tests { was_rejected<Value>(saved) }
-
-      tests += @choose_rejections(name, perform)
-    }
-
-    flaky = flaky_operations(@findings.flakes.values(), :rejection)
-    if tests.all(saved => not saved.recipe.calls_any(flaky)) { return tests }
-  }
-}
-
-// Returns an operation's shortest rejected calls that call nothing flaky and keep being rejected,
-// one for each set of arguments.
-fn Search.choose_rejections<Value: Copy + Owned + Shown, E: Copy>(
-  edit self,
-  operation: Str,
-  perform: concurrent fn(Str, [Value]) -> Outcome<Value> fails E,
-) -> List<RejectionTest> fails E | Interrupted {
-  claim if succeeds {
-    every saved in result { was_rejected<Value>(saved) }
-  }
-
-  claim identical(@findings.failures, old @findings.failures)
-
-  var tests = Map<List<Frozen<Seed>>, RejectionTest>(), lapses = Map<Text, Int>()
-  var avoided = flaky_operations(@findings.flakes.values(), :rejection)
-  for step in @pool.rejected_calls(operation) {
-    if tests.size >= @options.rejections_per_operation { break }
-    if @pool.history.leading_to(step).calls_any(avoided) { continue }
-
-    arguments = @pool.printed_arguments(step)
-    if tests.has(arguments) { continue }
-
-    saved = @pool.rejection_of(step)
-    flake = @find_flake(saved, perform) else {
-      tests[arguments] = saved
-      continue
-    }
-
-    // Running away doesn't make an operation flaky, but it's too slow to go on meeting.
-    name = copy flake.recipe.last_operation()
-    lapses.increment(name)
-    if not flake.ran_away() or lapses[name] >= @options.max_runaways { avoided.add(name) }
-    @findings.note_flake(flake)
-  }
-
-  tests.values()
-}
-
-// Runs a rejection test, and returns a flake if any run doesn't pass. Each test has repeats of its
-// own, since a call that's rejected by chance may be beside others that always are.
-fn Search.find_flake<Value: Copy + Owned + Shown, E: Copy>(
-  self,
-  saved: RejectionTest,
-  perform: concurrent fn(Str, [Value]) -> Outcome<Value> fails E,
-) -> Flake? fails E | Interrupted {
-  claim if succeeds and result is none { was_rejected<Value>(saved) }
-
-  for done in 0..repeats.for_test {
-    invariant done == 0 or was_rejected<Value>(saved)
-
-    rerun = run(@interface, saved.recipe, perform)
-    if not saved.passes(rerun) { return Flake.of(saved.recipe, saved.results, rerun) }
-  }
-
-  none
 }
 
 fn Search.update_ready(edit self) {
