@@ -4,7 +4,6 @@ import random { Rng }
 
 import ./products { Product, as_recorded }
 import ./recipes { Kind, Operation, Recipe, Seed, Source, Step, is_supplied }
-import ./regressions { RegressionTest }
 
 // How often a call shares a value between its arguments, as remove(add(set, x), x) does. Separate
 // draws from a large pool would almost never do that.
@@ -152,15 +151,7 @@ internal fn Pool.offer(edit self, take step: Step, ids: [ValueId], take product:
   @results.push(product.value)
 }
 
-// Returns a call's recipe as a test, with the results that its steps gave during the search.
-internal fn Pool.test_of(self, step: Step, take result: Text) -> RegressionTest {
-  proved require is_supplied(step, @history.steps, @history.steps.size)
-
-  var results = @results_before(step)
-  results.push(result)
-  RegressionTest { recipe: @history.leading_to(step), results }
-}
-
+// Returns the results of the earlier steps in a call's recipe, as a run would record them.
 internal fn Pool.results_before(self, step: Step) -> List<Text> {
   @history.needed_by(step.arguments).map(at => as_recorded(@text_at(at)))
 }

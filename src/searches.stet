@@ -6,20 +6,18 @@ import tasks
 import ./calls { Interrupted, Outcome, attempt }
 import ./failures { Failure }
 import ./findings { Findings, has_as_short, is_reportable }
-import ./flakes { Flake, avoids_causes, without_flaky }
+import ./flakes { avoids_causes, without_flaky }
 import ./interfaces { Interface }
 import ./options { Options }
 import ./pools { Draw, Pool, ValueId, stand_for }
 import ./products { Product }
-import ./recipes { Kind, Operation, Seed, Step, is_supplied }
+import ./recipes { Kind, Operation, Step, is_supplied }
 import ./regressions { RegressionTest, was_confirmed }
 import ./rejection_choices { RejectedCalls }
 import ./rejections { RejectionTest, was_rejected }
-import ./repeats
 import ./reports { Report, Unsupplied }
-import ./runs { run }
 import ./schedules { Progress, Tally, pick }
-import ./shortlists { Shortlist }
+import ./shortlists { Shortlist, confirm_tests }
 import ./stocks { Stock }
 
 // Short recipes are drawn often and are soon used up, so one draw is often a call that was tried.
@@ -91,7 +89,7 @@ pub fn discover<Value: Copy + Owned + Shown, E: Copy>(
     search.take_turn(chosen, perform)
   }
 
-  tests = search.confirm_tests(perform)
+  tests = confirm_tests(search.shortlists, interface, edit search.findings, perform)
   rejection_tests =
     search.rejected.choose_tests(search.pool, interface, options, edit search.findings, perform)
   search.report(tests, rejection_tests)
@@ -180,9 +178,7 @@ fn Search.keep(
 
   is_new_kind = not @pool.has(step.operation.result)
   is_small = product.prints_within(@options.max_value_size)
-  if is_small and product.text is some(text) and @pool.recordable_length(step) is some(length) {
-    @shortlists[chosen].offer(text, length, () => @pool.test_of(step, text))
-  }
+  if is_small and product.text is some(text) { @shortlists[chosen].offer_call(step, text, @pool) }
 
   // A kind's first value is kept at any size, so that the limits leave no operation unsupplied.
   if not is_small and not is_new_kind { return }
@@ -204,52 +200,6 @@ fn Search.draw_untried(edit self, chosen: Size) -> Draw? {
   }
 
   none
-}
-
-// Runs each shortlisted test from its seeds, and again while any of its operations lacks repeats.
-// Returns those that passed every time.
-fn Search.confirm_tests<Value: Copy + Owned + Shown, E: Copy>(
-  edit self,
-  perform: concurrent fn(Str, [Value]) -> Outcome<Value> fails E,
-) -> List<RegressionTest> fails E | Interrupted {
-  claim if succeeds {
-    every saved in result { was_confirmed<Value>(saved) }
-  }
-
-  claim identical(@findings.failures, old @findings.failures)
-
-  var tests = List<RegressionTest>(), repeated = Map<Text, Int>()
-  for candidate in take @shortlists.flat_map(shortlist => shortlist.candidates) {
-    if @passes(candidate.recorded, edit repeated, perform) { tests.push(candidate.recorded) }
-  }
-
-  // Going in rounds spreads an operation's repeats over its tests, and so over its arguments.
-  for _ in 1..repeats.for_test {
-    if repeated.all((_, count) => count >= repeats.for_test) { break }
-    tests.retain(saved => {
-      saved.recipe.steps.all(step => repeated[step.operation.name] >= repeats.for_test)
-        or @passes(saved, edit repeated, perform)
-    })
-  }
-
-  tests
-}
-
-// Runs a test. If it passes, each step is a repeat of its operation. If not, it's noted as a flake.
-fn Search.passes<Value: Copy + Owned + Shown, E: Copy>(
-  edit self,
-  saved: RegressionTest,
-  edit repeated: Map<Text, Int>,
-  perform: concurrent fn(Str, [Value]) -> Outcome<Value> fails E,
-) -> Bool fails E | Interrupted {
-  rerun = run(@interface, saved.recipe, perform)
-  if rerun.results != saved.results {
-    @findings.note_flake(Flake.of(saved.recipe, saved.results, rerun))
-    return false
-  }
-
-  for step in saved.recipe.steps { repeated.increment(step.operation.name) }
-  true
 }
 
 fn Search.update_ready(edit self) {
