@@ -1,12 +1,14 @@
 // What a search found.
 
 import ./failures { Failure }
-import ./flakes { Flake, avoids_causes, avoids_flakes }
+import ./findings { Findings }
+import ./flakes { Flake, avoids_causes, avoids_flakes, without_flaky }
 import ./interfaces { Interface }
+import ./pools { Pool }
 import ./recipes { Kind }
 import ./regressions { RegressionTest }
 import ./rejections { RejectionTest }
-import ./schedules { Tally }
+import ./schedules { Progress, Tally }
 
 pub data Report {
   // One for each operation and fault, shortest first.
@@ -18,6 +20,82 @@ pub data Report {
   unsupplied: List<Unsupplied>,
   // One for each operation, by its name.
   tallies: Map<Text, Tally>,
+}
+
+// Builds the report of a search that has ended, from the tests that it confirmed.
+internal fn Report.of<Value: Copy + Owned + Shown>(
+  interface: Interface<Value>,
+  pool: Pool<Value>,
+  progress: [Progress],
+  findings: Findings,
+  take tests: List<RegressionTest>,
+  take rejection_tests: List<RejectionTest>,
+) -> Report {
+  proved require every saved in rejection_tests {
+    avoids_causes(saved.recipe, findings.flakes.values())
+  }
+
+  claim every failure in result.failures {
+    any _, stored in findings.failures { stored == failure }
+  }
+
+  claim every saved in result.tests { (old tests).has(saved) }
+  claim result.rejection_tests == old rejection_tests
+  claim result.avoids_its_flakes()
+  claim if has_tallied_kinds(interface, pool, progress) { result.lists_unsupplied(interface) }
+
+  operations = interface.operations.values()
+  var unsupplied = List<Unsupplied>(), tallies = Map<Text, Tally>()
+  for at, operation in operations {
+    invariant if has_tallied_kinds(interface, pool, progress) {
+      every done in 0..at { tallies.get(operations[done].name) == progress[done].tally }
+    }
+
+    invariant every entry in unsupplied {
+      not entry.missing.is_empty() and any other in operations {
+        other.name == entry.operation and every kind: Kind {
+          entry.missing.has(kind) == (other.arguments.has(kind) and not pool.has(kind))
+        }
+      }
+    }
+
+    invariant every done in operations[..at] {
+      (every kind in done.arguments { pool.has(kind) })
+        or any entry in unsupplied { entry.operation == done.name }
+    }
+
+    tallies[operation.name] = progress[at].tally
+    missing = pool.missing_kinds(operation)
+    if not missing.is_empty() {
+      unsupplied.push(Unsupplied { operation: operation.name, missing })
+    }
+  }
+
+  failures = findings.failures.values().sorted_by(failure => failure.recipe.steps.size)
+  flakes = findings.flakes.values()
+  Report {
+    failures,
+    tests: without_flaky(tests, flakes),
+    rejection_tests,
+    flakes,
+    unsupplied,
+    tallies,
+  }
+}
+
+// Whether the pool has just the kinds of the seeds, and of the operations that have passed.
+internal spec fn has_tallied_kinds<Value: Copy + Owned + Shown>(
+  interface: Interface<Value>,
+  pool: Pool<Value>,
+  progress: [Progress],
+) -> Bool {
+  progress.size == interface.operations.size and every kind: Kind {
+    pool.has(kind)
+      == ((any seed, _ in interface.seeds { seed.kind == kind })
+        or any at, operation in interface.operations.values() {
+          operation.result == kind and progress[at].tally.passed > 0
+        })
+  }
 }
 
 // Whether no test of either kind calls a flaky operation.

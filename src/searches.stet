@@ -6,17 +6,16 @@ import tasks
 import ./calls { Interrupted, Outcome, attempt }
 import ./failures { Failure }
 import ./findings { Findings, has_as_short, is_reportable }
-import ./flakes { avoids_causes, without_flaky }
 import ./interfaces { Interface }
 import ./options { Options }
 import ./pools { Draw, Pool, ValueId, stand_for }
 import ./products { Product }
 import ./recipes { Kind, Operation, Step, is_supplied }
-import ./regressions { RegressionTest, was_confirmed }
+import ./regressions { was_confirmed }
 import ./rejection_choices { RejectedCalls }
-import ./rejections { RejectionTest, was_rejected }
-import ./reports { Report, Unsupplied }
-import ./schedules { Progress, Tally, pick }
+import ./rejections { was_rejected }
+import ./reports { Report, has_tallied_kinds }
+import ./schedules { Progress, pick }
 import ./shortlists { Shortlist, confirm_tests }
 import ./stocks { Stock }
 
@@ -92,20 +91,11 @@ pub fn discover<Value: Copy + Owned + Shown, E: Copy>(
   tests = confirm_tests(search.shortlists, interface, edit search.findings, perform)
   rejection_tests =
     search.rejected.choose_tests(search.pool, interface, options, edit search.findings, perform)
-  search.report(tests, rejection_tests)
+  Report.of(interface, search.pool, search.progress, search.findings, tests, rejection_tests)
 }
 
-// Whether the pool has just the kinds of the seeds, and of the operations that have passed.
 spec fn Search.tracks_kinds(self) -> Bool {
-  @operations == @interface.operations.values()
-    and @progress.size == @operations.size
-    and every kind: Kind {
-      @pool.has(kind)
-        == ((any seed, _ in @interface.seeds { seed.kind == kind })
-          or any at, operation in @operations {
-            operation.result == kind and @progress[at].tally.passed > 0
-          })
-    }
+  @operations == @interface.operations.values() and has_tallied_kinds(@interface, @pool, @progress)
 }
 
 // Whether a seed's position means the same to the pool, the stock and the interface.
@@ -208,61 +198,5 @@ fn Search.update_ready(edit self) {
     if @pool.missing_kinds(operation).is_empty() and not @progress[at].is_retired(@options) {
       @ready.push(at)
     }
-  }
-}
-
-fn Search.report(
-  self,
-  take tests: List<RegressionTest>,
-  take rejection_tests: List<RejectionTest>,
-) -> Report {
-  proved require every saved in rejection_tests {
-    avoids_causes(saved.recipe, @findings.flakes.values())
-  }
-
-  claim every failure in result.failures {
-    any _, stored in @findings.failures { stored == failure }
-  }
-
-  claim every saved in result.tests { (old tests).has(saved) }
-  claim result.rejection_tests == old rejection_tests
-  claim result.avoids_its_flakes()
-  claim if @tracks_kinds() { result.lists_unsupplied(@interface) }
-
-  var unsupplied = List<Unsupplied>(), tallies = Map<Text, Tally>()
-  for at, operation in @operations {
-    invariant if @tracks_kinds() {
-      every done in 0..at { tallies.get(@operations[done].name) == @progress[done].tally }
-    }
-
-    invariant every entry in unsupplied {
-      not entry.missing.is_empty() and any other in @operations {
-        other.name == entry.operation and every kind: Kind {
-          entry.missing.has(kind) == (other.arguments.has(kind) and not @pool.has(kind))
-        }
-      }
-    }
-
-    invariant every done in @operations[..at] {
-      (every kind in done.arguments { @pool.has(kind) })
-        or any entry in unsupplied { entry.operation == done.name }
-    }
-
-    tallies[operation.name] = @progress[at].tally
-    missing = @pool.missing_kinds(operation)
-    if not missing.is_empty() {
-      unsupplied.push(Unsupplied { operation: operation.name, missing })
-    }
-  }
-
-  failures = @findings.failures.values().sorted_by(failure => failure.recipe.steps.size)
-  flakes = @findings.flakes.values()
-  Report {
-    failures,
-    tests: without_flaky(tests, flakes),
-    rejection_tests,
-    flakes,
-    unsupplied,
-    tallies,
   }
 }

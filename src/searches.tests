@@ -2,6 +2,8 @@ import tasks
 
 import ./interfaces { Call }
 import ./regressions { find_regression }
+import ./reports { Unsupplied }
+import ./schedules { Tally }
 import /support/arithmetic { arithmetic, avoids, calculate, is_below }
 import /support/helpers { CallCounts, Calls, Offline }
 
