@@ -27,13 +27,18 @@ pub Verdict is Shown {
   fn text(self) -> Text { @name.replace("_", " ") }
 }
 
+// What the interface no longer has: the operation or a seed of the step at some position, or the
+// check that a failure's fault names.
+internal type Lack = step(Size) | check
+
 pub type Rechecked {
   pub readonly entry: Entry,
 
   // The first run, and then a later one if that disagreed with it. An outdated entry has none.
   pub readonly runs: List<Run>,
-  outdated_steps: List<Size> = [],
-  lacks_check: Bool = false,
+
+  // Why the entry is outdated, if it is.
+  internal readonly lacks: List<Lack> = [],
 }
   claim every rerun in @runs { is_run_of(rerun, @entry.recipe()) }
 
@@ -82,22 +87,10 @@ internal fn recheck_entry<Value: Copy + Owned + Shown, E: Copy>(
     run.calls.size == if passes(entry, only) { 1 } else if ran_away(only) { 2 } else { 11 }
   }
 
+  lacks = find_lacks(interface, entry)
+  if not lacks.is_empty() { return Rechecked { entry, runs: [], lacks } }
+
   recipe = entry.recipe()
-  var outdated_steps = List<Size>()
-  for at, step in recipe.steps {
-    invariant outdated_steps.is_empty()
-      == every earlier in recipe.steps[..at] { is_listed(interface, earlier) }
-
-    if not can_take(interface, step) { outdated_steps.push(at) }
-  }
-
-  lacks_check = entry is :failure(failure)
-    and failure.fault is :check(name) | :runaway_check(name)
-    and not interface.has_check(name)
-  if lacks_check or not outdated_steps.is_empty() {
-    return Rechecked { entry, runs: [], outdated_steps, lacks_check }
-  }
-
   first = run(interface, recipe, perform)
   if entry is :failure(_) or first != entry.recorded() {
     for _ in 0..repeats.for_recheck(first.faults()) {
@@ -107,6 +100,29 @@ internal fn recheck_entry<Value: Copy + Owned + Shown, E: Copy>(
   }
 
   Rechecked { entry, runs: [first] }
+}
+
+fn find_lacks<Value: Copy + Owned + Shown>(
+  interface: Interface<Value>,
+  entry: Entry,
+) -> List<Lack> {
+  claim result.is_empty() != is_outdated(interface, entry)
+
+  steps = entry.recipe().steps
+  var lacks = List<Lack>()
+  for at, step in steps {
+    invariant lacks.is_empty() == every earlier in steps[..at] { is_listed(interface, earlier) }
+
+    if not can_take(interface, step) { lacks.push(:step(at)) }
+  }
+
+  if entry is :failure(failure)
+      and failure.fault is :check(name) | :runaway_check(name)
+      and not interface.has_check(name) {
+    lacks.push(:check)
+  }
+
+  lacks
 }
 
 spec fn ran_away(rerun: Run) -> Bool {
@@ -196,7 +212,7 @@ pub fn Rechecked.blamed(self) -> List<Text> {
 
   claim if @entry is :failure(failure) { result.has(failure.operation()) }
 
-  var positions = copy @outdated_steps
+  var positions = @lacks.filter_map(lack => if lack is :step(at) { at } else { none })
   for done, rerun in @runs {
     invariant every earlier in @runs[..done] {
       every at: Size {
@@ -306,8 +322,12 @@ fn differing_steps(entry: Entry, rerun: Run) -> List<Size> {
 pub Rechecked is Shown {
   fn text(self) -> Text {
     if @runs.is_empty() {
-      steps = listing(@entry, at => if @outdated_steps.has(at) { :outdated } else { none })
-      return if @lacks_check { "{steps}\nthe interface no longer lists that check" } else { steps }
+      steps = listing(@entry, at => if @lacks.has(:step(at)) { :outdated } else { none })
+      return if @lacks.has(:check) {
+        "{steps}\nthe interface no longer lists that check"
+      } else {
+        steps
+      }
     }
 
     @runs.map(rerun => listing(@entry, at => step_in(rerun, at))).join("\nand in a later run:\n")
