@@ -1,9 +1,8 @@
 // What a whole suite does with the library as it is now.
 
 import ./calls { Interrupted, Outcome }
-import ./faults { Fault }
+import ./comparisons
 import ./interfaces { Interface }
-import ./regressions { Change }
 import ./suites { Suite }
 import ./verdicts { Rechecked, Verdict, recheck_entry }
 
@@ -63,50 +62,6 @@ pub fn Recheck.accept(self, operations: [Text]) -> Suite {
   Suite { entries: @entries.filter_map(rechecked => rechecked.accepted(names)) }
 }
 
-// What the entries in one group have in common.
-data Heading { verdict: Verdict, faults: List<Fault>, blamed: List<Text> }
-
-Heading is Shown {
-  fn text(self) -> Text {
-    trouble = if @faults.is_empty() { "" } else { " ({Change.faulty(@faults).in_words()})" }
-    "{@verdict}{trouble}, blaming {@blamed.join(" and ")}"
-  }
-}
-
-// Shows each group of entries that didn't pass by its shortest, and then counts the verdicts.
 pub Recheck is Shown {
-  fn text(self) -> Text {
-    var groups = Map<Heading, List<Size>>()
-    for at, rechecked in @entries {
-      verdict = rechecked.verdict()
-      if verdict is :passed { continue }
-
-      heading = Heading { verdict, faults: rechecked.faults(), blamed: rechecked.blamed() }
-      groups.get_or_insert(heading, []).push(at)
-    }
-
-    var lines = List<Text>()
-    for heading, members in groups {
-      shortest = members.min_by(at => @entries[at].entry.recipe().steps.size)
-        else panic("a group has an entry")
-      listing = "{@entries[shortest]}".replace("\n", "\n  ")
-      lines.push("{members.size} {heading}:\n  {listing}")
-    }
-
-    lines.push(@counts())
-    lines.join("\n")
-  }
-}
-
-fn Recheck.counts(self) -> Text {
-  if @entries.is_empty() { return "0 passed" }
-
-  verdicts = @entries.map(rechecked => rechecked.verdict())
-  var counts = List<Text>()
-  for verdict in reverse Verdict.all {
-    count = verdicts.count(other => other == verdict)
-    if count > 0 { counts.push("{count} {verdict}") }
-  }
-
-  counts.join(", ")
+  fn text(self) -> Text { comparisons.of_suite(@entries) }
 }

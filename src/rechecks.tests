@@ -3,6 +3,7 @@ import json
 import sim
 import tasks
 
+import ./faults { Fault }
 import ./verdicts { Verdict }
 import /support/arithmetic { arithmetic, avoids, calculate, is_below, recipe_of }
 import /support/helpers { CallCounts, Calls, Offline, last_line, read_back }

@@ -1,12 +1,12 @@
 // Rechecks one entry of a suite, and judges what it does now.
 
 import ./calls { Interrupted, Outcome }
+import ./comparisons
 import ./faults { Fault }
 import ./interfaces { Interface }
 import ./products { may_lack_text, unrecorded_text }
-import ./quoting { legible }
 import ./recipes { Recipe }
-import ./regressions { Change, RegressionTest, can_take, is_listed }
+import ./regressions { RegressionTest, can_take, is_listed }
 import ./rejections { RejectionTest }
 import ./repeats
 import ./runs { Run, run }
@@ -318,56 +318,6 @@ fn differing_steps(entry: Entry, rerun: Run) -> List<Size> {
   positions
 }
 
-// Lists the steps with their old and new results. A flaky entry is listed for each of its runs.
 pub Rechecked is Shown {
-  fn text(self) -> Text {
-    if @runs.is_empty() {
-      steps = listing(@entry, at => if @lacks.has(:step(at)) { :outdated } else { none })
-      return if @lacks.has(:check) {
-        "{steps}\nthe interface no longer lists that check"
-      } else {
-        steps
-      }
-    }
-
-    @runs.map(rerun => listing(@entry, at => step_in(rerun, at))).join("\nand in a later run:\n")
-  }
-}
-
-// What a step did in a run, or none if the run didn't get that far.
-fn step_in(run: Run, at: Size) -> Change? {
-  if run.results.get(at) is some(text) { return :returned(text) }
-  if at > run.results.size { return none }
-
-  match run.ending {
-    :passed => none
-    :rejected => :rejected
-    :faulty(faults) => :faulty(faults)
-  }
-}
-
-fn listing(entry: Entry, now_at: fn(Size) -> Change?) -> Text {
-  recorded = entry.recorded()
-  var lines = List<Text>()
-  for at, step in entry.recipe().steps {
-    before = step_in(recorded, at) else panic("an entry records each of its steps")
-    lines.push("v{at} = {step}  // {comparison(before, now_at(at))}")
-  }
-
-  lines.join("\n")
-}
-
-fn comparison(before: Change, now: Change?) -> Text {
-  if now == before {
-    return if before is :returned(text) { legible(text) } else { "{before.in_words()}, as before" }
-  }
-
-  past = match before {
-    :returned(text) => "returned {legible(text)}"
-    :rejected => "was rejected"
-    :faulty(_) | :outdated => "had a fault ({before.in_words()})"
-  }
-
-  present = if now is some(change) { change.in_words() } else { "isn't run" }
-  "{past}, and now {present}"
+  fn text(self) -> Text { comparisons.of_entry(self) }
 }
