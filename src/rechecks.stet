@@ -3,8 +3,10 @@
 import ./calls { Interrupted, Outcome }
 import ./comparisons
 import ./interfaces { Interface }
+import ./renewals { accepted }
+import ./reruns { recheck_entry }
 import ./suites { Suite }
-import ./verdicts { Rechecked, Verdict, recheck_entry }
+import ./verdicts { Rechecked }
 
 // There's one for each of the suite's entries, in order.
 pub type Recheck { pub readonly entries: List<Rechecked> }
@@ -59,7 +61,7 @@ pub fn Recheck.accept(self, operations: [Text]) -> Suite {
   }
 
   names = Set.of(operations)
-  Suite { entries: @entries.filter_map(rechecked => rechecked.accepted(names)) }
+  Suite { entries: @entries.filter_map(rechecked => accepted(rechecked, names)) }
 }
 
 pub Recheck is Shown {

@@ -1,14 +1,11 @@
-// Rechecks one entry of a suite, and judges what it does now.
+// Judges what one entry of a suite did in a recheck, and which operations are to blame.
 
-import ./calls { Interrupted, Outcome }
 import ./comparisons
 import ./faults { Fault }
 import ./interfaces { Interface }
 import ./products { may_lack_text, unrecorded_text }
 import ./recipes { Recipe }
-import ./regressions { RegressionTest, can_take, is_listed }
-import ./rejections { RejectionTest }
-import ./repeats
+import ./regressions { is_listed }
 import ./runs { Run, run }
 import ./suites { Entry }
 
@@ -47,6 +44,16 @@ spec fn is_run_of(rerun: Run, recipe: Recipe) -> Bool {
     and (rerun.ending is :passed) == (rerun.results.size == recipe.steps.size)
 }
 
+internal fn Rechecked.outdated(take entry: Entry, take lacks: List<Lack>) -> Rechecked {
+  Rechecked { entry, runs: [], lacks }
+}
+
+internal fn Rechecked.of(take entry: Entry, take runs: List<Run>) -> Rechecked {
+  proved require every rerun in runs { is_run_of(rerun, entry.recipe()) }
+
+  Rechecked { entry, runs }
+}
+
 // Whether an entry's runs are real runs of its recipe, and it has none only if it's outdated.
 pub spec fn Rechecked.was_observed<Value: Copy + Owned + Shown>(
   self,
@@ -58,7 +65,7 @@ pub spec fn Rechecked.was_observed<Value: Copy + Owned + Shown>(
 }
 
 // Whether the interface lacks one of an entry's seeds or operations, or the check that it failed.
-spec fn is_outdated<Value: Copy + Owned + Shown>(
+internal spec fn is_outdated<Value: Copy + Owned + Shown>(
   interface: Interface<Value>,
   entry: Entry,
 ) -> Bool {
@@ -68,67 +75,17 @@ spec fn is_outdated<Value: Copy + Owned + Shown>(
       and every check in interface.checks { check.name != name })
 }
 
-internal fn recheck_entry<Value: Copy + Owned + Shown, E: Copy>(
-  interface: Interface<Value>,
-  entry: Entry,
-  perform: concurrent fn(Str, [Value]) -> Outcome<Value> fails E,
-) -> Rechecked fails E | Interrupted {
-  claim if succeeds { result.entry == entry and result.was_observed(interface) }
-  claim if succeeds and result.runs.is_empty() { run never called }
-
-  // No run that disagreed is overlooked, and an entry is only flaky if one did.
-  claim if succeeds {
-    every run<Value> returned seen { result.runs.has(seen) }
-  }
-
-  claim if succeeds and result.runs.size > 1 { result.runs[0] != result.runs[1] }
-
-  claim if succeeds and result.runs is [only] {
-    run.calls.size == if passes(entry, only) { 1 } else if ran_away(only) { 2 } else { 11 }
-  }
-
-  lacks = find_lacks(interface, entry)
-  if not lacks.is_empty() { return Rechecked { entry, runs: [], lacks } }
-
-  recipe = entry.recipe()
-  first = run(interface, recipe, perform)
-  if entry is :failure(_) or first != entry.recorded() {
-    for _ in 0..repeats.for_recheck(first.faults()) {
-      repeat = run(interface, recipe, perform)
-      if repeat != first { return Rechecked { entry, runs: [first, repeat] } }
-    }
-  }
-
-  Rechecked { entry, runs: [first] }
-}
-
-fn find_lacks<Value: Copy + Owned + Shown>(
-  interface: Interface<Value>,
-  entry: Entry,
-) -> List<Lack> {
-  claim result.is_empty() != is_outdated(interface, entry)
-
-  steps = entry.recipe().steps
-  var lacks = List<Lack>()
-  for at, step in steps {
-    invariant lacks.is_empty() == every earlier in steps[..at] { is_listed(interface, earlier) }
-
-    if not can_take(interface, step) { lacks.push(:step(at)) }
-  }
-
-  if entry is :failure(failure)
-      and failure.fault is :check(name) | :runaway_check(name)
-      and not interface.has_check(name) {
-    lacks.push(:check)
-  }
-
-  lacks
-}
-
-spec fn ran_away(rerun: Run) -> Bool {
-  rerun.ending is :faulty(faults) and any fault in faults {
-    fault is :out_of_time | :out_of_memory | :runaway_check(_) | :runaway_printing
-  }
+// Whether a test records a run that no other disagreed with, and in which each step that differs is
+// of a named operation. Such a run had no fault. A failure's own operation has to be named too.
+pub spec fn Rechecked.is_renewed_as(self, renewed: Entry, names: [Text]) -> Bool {
+  steps = @entry.recipe().steps
+  @runs is [rerun]
+    and passes(renewed, rerun)
+    and (every at, step in renewed.recipe().steps { steps.get(at) == step })
+    and (every at, step in steps {
+      if differs(@entry, rerun, at) { names.has(step.operation.name) }
+    })
+    and if @entry is :failure(failure) { names.has(failure.operation()) }
 }
 
 // Whether an entry is a test, and a run did just what it records.
@@ -226,44 +183,6 @@ pub fn Rechecked.blamed(self) -> List<Text> {
 
   if @entry is :failure(failure) { positions.push(failure.results.size) }
   Set.of(positions.map(at => copy @entry.recipe().steps[at].operation.name)).into_list().sorted()
-}
-
-// Returns what an entry becomes once the changes to these operations are accepted, or none if it's
-// dropped.
-internal fn Rechecked.accepted(self, names: Set<Text>) -> Entry? {
-  claim if result is some(entry) { entry == @entry or @is_renewed_as(entry, names.keys()) }
-  claim if result is none { @runs.is_empty() }
-
-  if not @blamed().all(name => names.has(name)) { return @entry }
-
-  match @verdict() {
-    :changed | :fixed => test_of(@entry.recipe(), @runs[0])
-    :outdated => none
-    :flaky | :still_failing | :broken | :passed => @entry
-  }
-}
-
-// Whether a test records a run that no other disagreed with, and in which each step that differs is
-// of a named operation. Such a run had no fault. A failure's own operation has to be named too.
-pub spec fn Rechecked.is_renewed_as(self, renewed: Entry, names: [Text]) -> Bool {
-  steps = @entry.recipe().steps
-  @runs is [rerun]
-    and passes(renewed, rerun)
-    and (every at, step in renewed.recipe().steps { steps.get(at) == step })
-    and (every at, step in steps {
-      if differs(@entry, rerun, at) { names.has(step.operation.name) }
-    })
-    and if @entry is :failure(failure) { names.has(failure.operation()) }
-}
-
-// Makes a test of what a recipe did in a run.
-fn test_of(recipe: Recipe, rerun: Run) -> Entry {
-  results = rerun.results
-  match rerun.ending {
-    :passed => :test(RegressionTest { recipe, results })
-    :rejected => :rejection(RejectionTest { recipe: recipe.first_steps(results.size + 1), results })
-    :faulty(_) => panic("an entry with a fault is neither changed nor fixed")
-  }
 }
 
 // Whether a step's arguments printed as recorded, and yet it gave another result, was newly
