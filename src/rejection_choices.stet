@@ -27,6 +27,8 @@ internal spec fn RejectedCalls.are_supplied_by(self, history: Recipe) -> Bool {
 
 // Keeps a call, unless it could never be a test.
 internal fn RejectedCalls.add<Value: Owned>(edit self, take step: Step, pool: Pool<Value>) {
+  proved require is_supplied(step, pool.history.steps, pool.history.steps.size)
+
   length = pool.recordable_length(step) else return
   @by_operation.get_or_insert(step.operation.name, []).push(RejectedCall { step, length })
 }
