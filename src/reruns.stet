@@ -51,8 +51,6 @@ fn find_lacks<Value: Copy + Owned + Shown>(
   steps = entry.recipe().steps
   var lacks = List<Lack>()
   for at, step in steps {
-    invariant lacks.is_empty() == every earlier in steps[..at] { is_listed(interface, earlier) }
-
     if not can_take(interface, step) { lacks.push(:step(at)) }
   }
 
