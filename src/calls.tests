@@ -1,7 +1,7 @@
 import sim
 
-import /support/arithmetic { arithmetic, avoids, calculate, is_below }
-import /support/helpers { Offline }
+import ../support/arithmetic { arithmetic, avoids, calculate, is_below }
+import ../support/helpers { Offline }
 
 test "a call passes only if it returns and every check holds" {
   var interface = arithmetic([])

@@ -1,4 +1,5 @@
-import /support/arithmetic { arithmetic, avoids, calculate, is_below, recipe_of }
+import ../support/arithmetic { arithmetic, avoids, calculate, is_below }
+import ./recipes { recipe_of }
 
 fn checked(seeds: [Int]) -> Interface<Int> {
   var interface = arithmetic(seeds)

@@ -1,4 +1,5 @@
-import /support/arithmetic { arithmetic, calculate, recipe_of }
+import ../support/arithmetic { arithmetic, calculate }
+import ./recipes { recipe_of }
 
 fn perform(operation: Str, arguments: [Int]) -> Outcome<Int> {
   match (operation, arguments) {

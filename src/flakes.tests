@@ -1,4 +1,4 @@
-import /support/arithmetic { recipe_of }
+import ./recipes { recipe_of }
 
 test "a flake rules out the tests that call its last operation, unless it ran away" {
   tests = [

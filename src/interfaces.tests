@@ -1,4 +1,4 @@
-import /support/arithmetic { arithmetic, avoids }
+import ../support/arithmetic { arithmetic, avoids }
 
 test "a name can't be used twice" {
   var interface = arithmetic([1])

@@ -1,4 +1,4 @@
-import /support/arithmetic { step_of }
+import ./recipes { step_of }
 
 fn product(value: Int) -> Product<Int> { Product { value, text: "{value}" } }
 

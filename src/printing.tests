@@ -4,7 +4,7 @@ import discoverer { Interface, Options, Outcome, Report, Suite, Tally }
 import sim
 import tasks
 
-import /support/helpers { CallCounts, Calls, last_line, read_back, spin }
+import ../support/helpers { CallCounts, Calls, last_line, read_back, spin }
 
 const block = 1 << 20
 

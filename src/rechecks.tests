@@ -3,11 +3,12 @@ import json
 import sim
 import tasks
 
+import ../support/arithmetic { arithmetic, avoids, calculate, is_below }
+import ../support/helpers { CallCounts, Calls, Offline, last_line, read_back }
+import ../support/ratios { all_operations, describe, original, search, search_panics }
 import ./faults { Fault }
+import ./recipes { recipe_of }
 import ./verdicts { Verdict }
-import /support/arithmetic { arithmetic, avoids, calculate, is_below, recipe_of }
-import /support/helpers { CallCounts, Calls, Offline, last_line, read_back }
-import /support/ratios { all_operations, describe, original, search, search_panics }
 
 with Calls = CallCounts {}
 

@@ -1,4 +1,5 @@
-import /support/arithmetic { arithmetic, avoids, calculate, recipe_of }
+import ../support/arithmetic { arithmetic, avoids, calculate }
+import ./recipes { recipe_of }
 
 fn recorded() -> RegressionTest {
   RegressionTest {

@@ -2,7 +2,7 @@
 
 import discoverer { Call, Entry, Interface, Options, Outcome, Recheck, Report, Suite, Tally }
 
-import /support/helpers { CallCounts, Calls, last_line, read_back }
+import ../support/helpers { CallCounts, Calls, last_line, read_back }
 
 fn describe(seeds: [Int] = [-1, 0, 4]) -> Interface<Int> {
   var interface = Interface<Int>.new()

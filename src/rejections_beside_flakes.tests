@@ -5,7 +5,7 @@ import random
 import sim
 import tasks
 
-import /support/helpers { CallCounts, Calls, last_line }
+import ../support/helpers { CallCounts, Calls, last_line }
 
 port Salt {
   below(limit: Int) -> Int

@@ -1,4 +1,4 @@
-import /support/arithmetic { recipe_of }
+import ./recipes { recipe_of }
 
 test "a printed report leaves out no flake, limit or unsupplied operation" {
   recipe = recipe_of(["negate 1"])

@@ -1,4 +1,5 @@
-import /support/arithmetic { arithmetic, avoids, calculate, recipe_of }
+import ../support/arithmetic { arithmetic, avoids, calculate }
+import ./recipes { recipe_of }
 
 test "each result is fed to the steps that name it" {
   recipe = recipe_of(["add 1 2", "negate v0", "add v1 v1", "add v2 v0"])

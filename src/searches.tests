@@ -1,11 +1,11 @@
 import tasks
 
+import ../support/arithmetic { arithmetic, avoids, calculate, is_below }
+import ../support/helpers { CallCounts, Calls, Offline }
 import ./interfaces { Call }
 import ./regressions { find_regression }
 import ./reports { Unsupplied }
 import ./schedules { Tally }
-import /support/arithmetic { arithmetic, avoids, calculate, is_below }
-import /support/helpers { CallCounts, Calls, Offline }
 
 const brief = Options { turns: 500 }
 

@@ -1,4 +1,4 @@
-import /support/arithmetic { recipe_of }
+import ./recipes { recipe_of }
 
 // Offers results with their recipes' lengths, and returns the results that are kept.
 fn kept(capacity: Size, offers: [(Str, Size)]) -> List<Text> {

@@ -1,9 +1,9 @@
 import json
 import sim
 
+import ../support/helpers { read_back }
+import ../support/ratios { search, search_panics }
 import ./faults { Fault }
-import /support/helpers { read_back }
-import /support/ratios { search, search_panics }
 
 test "a suite has a report's tests and then its failures, and reads back the same" {
   sim.allow_panics(search_panics)

@@ -4,7 +4,7 @@ import discoverer { Fault, Interface, Options, Outcome, Report, Tally }
 import random
 import sim
 
-import /support/arithmetic { avoids }
+import ../support/arithmetic { avoids }
 
 // There are so many seeds that a turn seldom draws any given one, and trimming tries them all.
 fn numbers() -> Interface<Int> {

@@ -3,7 +3,7 @@
 
 import discoverer { Call, Interface, Options, Outcome, Suite }
 
-import /support/helpers { last_line, read_back }
+import ../support/helpers { last_line, read_back }
 
 const operation_count = 1000
 const kind_count = 50

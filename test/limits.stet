@@ -4,7 +4,7 @@
 import discoverer { Fault, Interface, Options, Outcome }
 import tasks
 
-import /support/helpers { spin }
+import ../support/helpers { spin }
 
 fn perform(operation: Str, arguments: [Int]) -> Outcome<Int> {
   number = arguments[0]

@@ -3,7 +3,7 @@
 
 import discoverer { Interface, Options, Outcome, Suite }
 
-import /support/helpers { read_back }
+import ../support/helpers { read_back }
 
 fn perform(_operation: Str, arguments: [Int]) -> Outcome<Int> {
   mixed = (arguments[0] * 7919 + arguments[1] * 31) % 1_000_003

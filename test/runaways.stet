@@ -4,7 +4,7 @@
 import discoverer { Call, Interface, Options, Outcome, Report, Suite }
 import tasks
 
-import /support/helpers { CallCounts, Calls, last_line, spin }
+import ../support/helpers { CallCounts, Calls, last_line, spin }
 
 fn hoard(number: Int) -> Int {
   var blocks = List<List<Int>>()

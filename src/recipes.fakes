@@ -1,6 +1,5 @@
 // A short way for the tests to write recipes of numbers.
 
-import discoverer { Operation, Recipe, Seed, Source, Step }
 import json
 
 // Builds a recipe from lines such as "add v0 1". Reading it as JSON checks the recipe's rule.
